@@ -1,0 +1,2 @@
+# The Kingdom of Dawn
+Drive a walking kingdom around a small planet, and keep it in the sunrise.
