@@ -8,7 +8,14 @@ import ./app { App }
 import ./view
 
 // Drive a walking kingdom around a small planet, and keep it in the sunrise.
-data Options is cli.Cli {}
+data Options {
+  planet: Int?,  // play on the planet with this number, in place of a random one
+}
+
+Options is cli.Cli { planet as "--planet NUMBER" }
+
+// A random planet's number is short enough to pass on to a friend.
+const random_planets = 100_000
 
 // How long the program has to finish after a signal such as SIGTERM.
 const time_to_stop = 5s
@@ -27,8 +34,8 @@ fn run_on_screen(edit app: App) -> ui.Ending {
 }
 
 fn main() -> u8 {
-  _ = cli.read<Options>("dawn") catch e { return cli.report(e) }
-  var app = App.new()
+  options = cli.read<Options>("dawn") catch e { return cli.report(e) }
+  var app = App.new(options.planet else Random.below(random_planets))
   ending = run_on_screen(edit app) catch e {
     return io.report(1, "dawn: can't use the terminal: {e}")
   }

@@ -1,8 +1,8 @@
 // What the screen shows, and what each key does.
 import extra/term_ui as ui
-import extra/tui { Style }
 import ./app { App }
-import ./sky { Place }
+import ./map_view
+import ./sky
 
 // A day takes 43 seconds.
 const beat = 60ms
@@ -14,21 +14,7 @@ pub fn show(edit app: App) {
   }
 
   ui.label("Day {app.time / sky.day + 1}, northern {sky.season(app.time).name}")
-  ui.canvas((edit frame) => {
-    for y in 0..frame.rows {
-      for x in 0..frame.columns {
-        west = -x * sky.full_turn / frame.columns
-        north = 90 * sky.degree - (2 * y + 1) * 90 * sky.degree / frame.rows
-        glyph = match sky.climate(sky.sun_height(Place { west, north }, app.time)) {
-          :frost => " "
-          :mild => "."
-          :heat => ":"
-        }
-
-        frame.put(x, y, glyph, Style {})
-      }
-    }
-  })
+  ui.canvas((edit frame) => map_view.draw(edit frame, app.world, app.time, 0))
 
   if ui.is_pressed(:char('q'), help: "quit") { ui.quit() }
   ui.key_help()

@@ -5,7 +5,7 @@ fn render(edit session: ui.Session, edit app: App) -> Text {
 }
 
 test "the sunrise moves as time passes" {
-  var app = App.new(), session = ui.Session.new((80, 24))
+  var app = App.new(1), session = ui.Session.new((80, 24))
   before = render(edit session, edit app)
   session.advance(beat)
   expect before.contains("Day 1, northern spring")
