@@ -1,9 +1,7 @@
 // The state of the interface, and what the player can do to it.
 import ./planet { Planet }
-import ./sky { Minute }
+import ./reign { Reign }
 
-pub type App { pub readonly world: Planet, pub readonly time: Minute = 0 }
+pub data App { game: Reign }
 
-pub fn App.new(seed: Int) -> App { App { world: Planet.new(seed) } }
-
-pub fn App.pass_minute(edit self) { @time += 1 }
+pub fn App.new(seed: Int) -> App { App { game: Reign.new(Planet.new(seed)) } }

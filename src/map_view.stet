@@ -1,11 +1,15 @@
 // The planet as the player sees it, lit by the sun.
 import extra/tui { Color, Frame, Style }
-import ./globe { Cell, column_width }
-import ./planet { Planet, Terrain }
-import ./sky { Climate, Height, Minute, Place, degree, frost_line, heat_line }
+import ./globe { Cell, Row, column_width }
+import ./planet { Terrain }
+import ./reign { Reign }
+import ./sky { Climate, Height, Place, degree, frost_line, heat_line }
 
 // A cell is two characters wide, so that it looks square.
 const character_width = column_width / 2
+
+// How many steps of the way ahead are marked.
+const steps_shown = 10
 
 data Rgb { red: u8, green: u8, blue: u8 }
 
@@ -65,23 +69,88 @@ fn style(terrain: Terrain, height: Height) -> Style {
   Style { color: lit_ink.color(), background: ground.color(), bold: climate is :mild }
 }
 
-// Draws the planet with longitude `west` in the middle, and the west on the left.
-pub fn draw(edit frame: Frame, world: Planet, time: Minute, west: Int) {
-  left_edge = west.floor_div(character_width) + frame.columns / 2
+// The camera follows the kingdom, so the seam is never at the edge of the view. The west is on the
+// left, and the map repeats if the screen is wider than the planet.
+//
+// Characters are counted westward from the seam, and each cell's center lies between its two.
+data Camera { left_character: Int, top_row: Int }
+
+fn Camera.new(frame: Frame, place: Place) -> Camera {
+  spare_rows = frame.rows - globe.rows
+  Camera {
+    left_character: nearest_character(place) + frame.columns * 9 / 16,
+    top_row: if spare_rows >= 0 {
+      -spare_rows / 2
+    } else {
+      (nearest_row(place) - frame.rows / 2).clamp(0, -spare_rows)
+    },
+  }
+}
+
+// Returns the left one of the two characters that are centered nearest to a place.
+fn nearest_character(place: Place) -> Int {
+  (place.west + character_width / 2).floor_div(character_width)
+}
+
+fn nearest_row(place: Place) -> Int {
+  globe.equator - (place.north + globe.row_height / 2).floor_div(globe.row_height)
+}
+
+pub fn draw(edit frame: Frame, game: Reign) {
+  place = game.realm.place()
+  camera = Camera.new(frame, place)
+  way = game.realm.way_ahead(game.world, steps_shown)
   for row in 0..globe.rows {
     for x in 0..frame.columns {
-      // Characters count westward, and each cell's center lies between its two.
-      character = left_edge - x
-      cell = Cell { column: (character + 1).floor_div(2).floor_mod(globe.columns), row }
-      place = Place {
-        west: character * character_width + character_width / 2,
-        north: globe.latitude(row),
-      }
-
-      height = sky.sun_height(place, time)
-      terrain = world.terrain(cell)
-      half = character.floor_mod(2)
-      frame.put(x, row, glyph(terrain, sky.climate(height))[half..=half], style(terrain, height))
+      draw_ground(edit frame, x, row - camera.top_row, camera.left_character - x, row, game, way)
     }
   }
+
+  x = camera.left_character - nearest_character(place)
+  frame.put(x, nearest_row(place) - camera.top_row, kingdom_glyph(game), kingdom_style(game))
+  frame.put(0, game.realm.course - camera.top_row, "◄", Style { reverse: true, bold: true })
+}
+
+fn draw_ground(
+  edit frame: Frame,
+  x: Int,
+  y: Int,
+  character: Int,
+  row: Row,
+  game: Reign,
+  way: [Cell],
+) {
+  cell = Cell { column: (character + 1).floor_div(2).floor_mod(globe.columns), row }
+  place = Place {
+    west: character * character_width + character_width / 2,
+    north: globe.latitude(row),
+  }
+
+  height = sky.sun_height(place, game.time)
+  terrain = game.world.terrain(cell)
+  half = character.floor_mod(2)
+  ground = style(terrain, height)
+  if half == 0 and way.has(cell) {
+    ink = if sky.climate(height) is :heat { rgb(0, 70, 60) } else { rgb(120, 255, 220) }
+    frame.put(x, y, "‹", Style { ..ground, color: ink.color(), bold: true })
+  } else {
+    frame.put(x, y, glyph(terrain, sky.climate(height))[half..=half], ground)
+  }
+}
+
+// The legs swing while it walks, and fold away while it rests.
+fn kingdom_glyph(game: Reign) -> Str {
+  if game.realm.is_camped or game.realm.is_barred(game.world) { return "♜_" }
+  if game.time / 8 % 2 == 0 { "♜Λ" } else { "♜λ" }
+}
+
+// It's reversed so that it stands out on a terminal without color.
+fn kingdom_style(game: Reign) -> Style {
+  banner = match sky.climate(game.sun_height()) {
+    :frost => rgb(110, 220, 255)
+    :mild => rgb(255, 255, 255)
+    :heat => rgb(255, 60, 40)
+  }
+
+  Style { color: banner.color(), background: rgb(20, 10, 40).color(), bold: true, reverse: true }
 }

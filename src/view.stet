@@ -1,21 +1,41 @@
 // What the screen shows, and what each key does.
 import extra/term_ui as ui
+import extra/tui { Key }
 import ./app { App }
 import ./map_view
+import ./reign { Order }
 import ./sky
 
 // A day takes 43 seconds.
 const beat = 60ms
 const minutes_per_beat = 2
 
+// The arrows, WASD and vi's keys all work.
+const order_keys: [(Order, [Key; 3]); 4] = [
+  (:steer(:north), [:up, :char('w'), :char('k')]),
+  (:steer(:south), [:down, :char('s'), :char('j')]),
+  (:march, [:left, :char('a'), :char('h')]),
+  (:camp, [:right, :char('d'), :char('l')]),
+]
+
 pub fn show(edit app: App) {
   if ui.every("clock", beat) {
-    for _ in 0..minutes_per_beat { app.pass_minute() }
+    for _ in 0..minutes_per_beat { app.game.pass_minute() }
   }
 
-  ui.label("Day {app.time / sky.day + 1}, northern {sky.season(app.time).name}")
-  ui.canvas((edit frame) => map_view.draw(edit frame, app.world, app.time, 0))
+  for (order, keys) in order_keys {
+    for key in keys {
+      if ui.is_pressed(key) { app.game.obey(order) }
+    }
+  }
 
-  if ui.is_pressed(:char('q'), help: "quit") { ui.quit() }
-  ui.key_help()
+  if ui.is_pressed(:char(' ')) {
+    app.game.obey(if app.game.realm.is_camped { :march } else { :camp })
+  }
+
+  if ui.is_pressed(:char('q')) { ui.quit() }
+
+  ui.label("Day {app.game.time / sky.day + 1}, northern {sky.season(app.game.time).name}")
+  ui.canvas((edit frame) => map_view.draw(edit frame, app.game))
+  ui.label("↑↓ steer  Space camp  q quit")
 }

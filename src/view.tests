@@ -1,13 +1,67 @@
 // A Session runs the view with no terminal.
+import extra/tui { Frame }
 
-fn render(edit session: ui.Session, edit app: App) -> Text {
-  session.render((edit provider) => with ui.View = edit provider { show(edit app) }).text()
+const up = "\x1b[A"
+const down = "\x1b[B"
+
+type Player { app: App, session: ui.Session }
+
+fn Player.new(size: (Int, Int) = (80, 24)) -> Player {
+  var player = Player { app: App.new(1), session: ui.Session.new(size) }
+  _ = player.frame()
+  player
+}
+
+fn Player.frame(edit self) -> Frame {
+  @session.render((edit provider) => with ui.View = edit provider { show(edit @app) })
+}
+
+fn Player.screen(edit self) -> Text { @frame().text() }
+
+fn Player.press(edit self, keys: Str) {
+  @session.send_keys(keys)
+  _ = @frame()
+}
+
+fn Player.wait(edit self, beats: Int) {
+  for _ in 0..beats {
+    @session.advance(beat)
+    _ = @frame()
+  }
 }
 
 test "the sunrise moves as time passes" {
-  var app = App.new(1), session = ui.Session.new((80, 24))
-  before = render(edit session, edit app)
-  session.advance(beat)
+  var player = Player.new()
+  before = player.screen()
+  player.wait(5)
   expect before.contains("Day 1, northern spring")
-  expect render(edit session, edit app) != before and app.time == 2
+  expect player.screen() != before and player.app.game.time == 10
+}
+
+test "the arrows, WASD and vi's keys steer" {
+  (north, south) = each((up, down), ("w", "s"), ("k", "j"))
+  var player = Player.new()
+  player.press(north + north)
+  expect player.app.game.realm.course == 3
+  player.press(south)
+  expect player.app.game.realm.course == 4
+}
+
+test "Space makes camp and breaks it" {
+  var player = Player.new()
+  player.press(" ")
+  player.wait(3)
+  expect player.app.game.realm.place().west == 0
+  player.press(" ")
+  player.wait(3)
+  expect player.app.game.realm.place().west > 0
+}
+
+test "the kingdom and its way ahead are drawn, even on a short screen" {
+  var player = Player.new((80, each(6, 24, 50)))
+  expect player.screen().contains("♜") and player.screen().contains("‹")
+}
+
+test "a screen of any size can be drawn" (columns: u8, rows: u8) {
+  _ = Player.new((Int(columns), Int(rows)))
 }

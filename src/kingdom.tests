@@ -1,0 +1,79 @@
+const world = Planet.new(1)
+
+// Returns the minutes that it took.
+fn Kingdom.finish_step(edit self) -> Int {
+  for minutes in 1..100 {
+    if @pass_minute(world) is :arrived { return minutes }
+  }
+
+  panic("the kingdom isn't moving")
+}
+
+test "left alone, the kingdom walks west until its way is barred" {
+  var kingdom = Kingdom.new(planet.start)
+  for _ in 0..sky.day { _ = kingdom.pass_minute(world) }
+  expect kingdom.is_barred(world) and kingdom.cell.row == planet.start.row
+  expect world.terrain(Cell { ..kingdom.cell, column: kingdom.cell.column + 1 }) is :mountain | :sea
+}
+
+test "a lap of the ice takes well under a day, and comes back across the seam" {
+  var kingdom = Kingdom.new(Cell { column: 40, row: each(0, 18) }), minutes = 0
+  for _ in 0..48 { minutes += kingdom.finish_step() }
+  expect kingdom.cell.column == 40 and minutes < sky.day / 2
+}
+
+test "the kingdom moves a little each minute, with no jump at the seam" {
+  var kingdom = Kingdom.new(Cell { column: 47, row: 0 })
+  for _ in 0..30 {
+    before = kingdom.place()
+    _ = kingdom.pass_minute(world)
+    expect 35 <= (kingdom.place().west - before.west).floor_mod(sky.full_turn) <= 45
+  }
+
+  expect kingdom.cell.column == 1
+}
+
+test "halfway through a veer, the kingdom is between the rows" {
+  stride = Stride { to: Cell { column: 3, row: 8 }, minutes: 40, walked: 20 }
+  kingdom = Kingdom { cell: Cell { column: 2, row: 9 }, stride, course: 8 }
+  expect kingdom.place() == Place { west: 1125, north: 240 }
+}
+
+test "a camp holds the kingdom where it is, and steering breaks it" {
+  var kingdom = Kingdom.new(planet.start)
+  _ = kingdom.pass_minute(world)
+  place = kingdom.place()
+  kingdom.set_camped(true)
+  expect kingdom.pass_minute(world) is :rested and kingdom.place() == place
+  kingdom.steer(:north)
+  expect kingdom.pass_minute(world) is :walked
+}
+
+test "the course stops at the edge of the map" {
+  var kingdom = Kingdom.new(planet.start)
+  for _ in 0..30 { kingdom.steer(:north) }
+  expect kingdom.course == 0
+  for _ in 0..30 { kingdom.steer(:south) }
+  expect kingdom.course == 18
+}
+
+test "the kingdom takes the way that it shows" (turns: List<Side>) {
+  var kingdom = Kingdom.new(planet.start)
+  for side in turns { kingdom.steer(side) }
+  for cell in kingdom.way_ahead(world, 60) {
+    _ = kingdom.finish_step()
+    expect kingdom.cell == cell
+  }
+}
+
+test "a barred kingdom drops its course, so that one key turns it" {
+  cells = List.filled_by(48 * 19, at => Cell { column: at % 48, row: at / 48 })
+  corner = cells.first_where(cell => {
+    world.is_open(cell) and cell.row > 3 and next_cell(world, cell, 0) is none
+  })
+
+  var kingdom = Kingdom { cell: corner else panic("this planet has no such corner"), course: 0 }
+  expect kingdom.pass_minute(world) is :rested
+  kingdom.steer(:south)
+  expect kingdom.pass_minute(world) is :walked
+}
