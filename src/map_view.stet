@@ -1,7 +1,7 @@
 // The planet as the player sees it, lit by the sun.
 import extra/tui { Color, Frame, Style }
+import ./fields { Sacks }
 import ./globe { Cell, Row, column_width }
-import ./planet { Terrain }
 import ./reign { Reign }
 import ./sky { Climate, Height, Place, degree, frost_line, heat_line }
 
@@ -39,21 +39,39 @@ fn sunlight(height: Height) -> Rgb {
   }
 }
 
-// Open ground shows its climate, so that the strip can be seen on a terminal without color.
-table glyph(terrain: Terrain, climate: Climate) -> Str {
-  :mountain | _      => `/\`
-  :sea      | _      => "~~"
-  :field    | _      => "ww"
-  _         | :frost => "  "
-  _         | :mild  => ". "
-  _         | :heat  => "::"
+type Look = plain | ice | mountain | sea | crop(Sacks) | stubble
+
+fn look_of(game: Reign, cell: Cell) -> Look {
+  match game.world.terrain(cell) {
+    :plain => :plain
+    :ice => :ice
+    :mountain => :mountain
+    :sea => :sea
+    :field if game.crops.is_ripe(cell, game.time) => :crop(fields.full_stock(cell.row))
+    :field => :stubble
+  }
 }
 
-fn style(terrain: Terrain, height: Height) -> Style {
+// Open ground shows its climate, so that the strip can be seen on a terminal without color.
+// These are ASCII, since they are sliced by the byte.
+table glyph(look: Look, climate: Climate) -> Str {
+  :mountain    | _      => `/\`
+  :sea         | _      => "~~"
+  :crop(7..=9) | _      => "WW"
+  :crop(3..=6) | _      => "ww"
+  :crop(_)     | _      => "''"
+  :stubble     | _      => "__"
+  _            | :frost => "  "
+  _            | :mild  => ". "
+  _            | :heat  => "::"
+}
+
+fn style(look: Look, height: Height) -> Style {
   light = sunlight(height)
-  (ink, ground) = match terrain {
+  (ink, ground) = match look {
     :plain => (light.mixed(rgb(128, 128, 128), 45), light)
-    :field => (rgb(255, 226, 90), light)
+    :crop(_) => (rgb(255, 226, 90), light)
+    :stubble => (rgb(170, 140, 100), light)
     :ice => (rgb(255, 255, 255), light.mixed(rgb(200, 225, 255), 25))
     :mountain => (rgb(235, 235, 240), light.mixed(rgb(48, 46, 52), 70))
     :sea => (rgb(130, 200, 255), light.mixed(rgb(10, 84, 170), 62))
@@ -63,7 +81,7 @@ fn style(terrain: Terrain, height: Height) -> Style {
   lit_ink = match climate {
     :frost => ink.mixed(light, 45)
     :mild => ink
-    :heat => if terrain is :field { rgb(150, 96, 10) } else { ink }
+    :heat => if look is :crop(_) { rgb(150, 96, 10) } else { ink }
   }
 
   Style { color: lit_ink.color(), background: ground.color(), bold: climate is :mild }
@@ -127,20 +145,20 @@ fn draw_ground(
   }
 
   height = sky.sun_height(place, game.time)
-  terrain = game.world.terrain(cell)
+  look = look_of(game, cell)
   half = character.floor_mod(2)
-  ground = style(terrain, height)
+  ground = style(look, height)
   if half == 0 and way.has(cell) {
     ink = if sky.climate(height) is :heat { rgb(0, 70, 60) } else { rgb(120, 255, 220) }
     frame.put(x, y, "‹", Style { ..ground, color: ink.color(), bold: true })
   } else {
-    frame.put(x, y, glyph(terrain, sky.climate(height))[half..=half], ground)
+    frame.put(x, y, glyph(look, sky.climate(height))[half..=half], ground)
   }
 }
 
 // The legs swing while it walks, and fold away while it rests.
 fn kingdom_glyph(game: Reign) -> Str {
-  if game.realm.is_camped or game.realm.is_barred(game.world) { return "♜_" }
+  if game.is_resting() { return "♜_" }
   if game.time / 8 % 2 == 0 { "♜Λ" } else { "♜λ" }
 }
 

@@ -1,23 +1,40 @@
 // One game: a kingdom on a planet, a minute at a time. It knows nothing of the screen.
+import ./fields { Fields, Sacks }
 import ./kingdom { Kingdom, Side }
 import ./planet { Planet }
 import ./sky { Height, Minute }
+import ./upkeep { loaves_per_sack }
+
+const first_stores = 60 * loaves_per_sack
 
 pub type Reign {
   pub readonly world: Planet,
   pub readonly realm: Kingdom,
+  pub readonly crops: Fields,
   pub readonly time: Minute = 0,
+  // In loaves. There's no limit, so no part of a harvest is ever left behind.
+  pub readonly stores: Size = first_stores,
 }
   // The kingdom is never on a mountain or a sea, or stepping onto one.
   claim @realm.is_on_open_ground(@world)
 
 pub type Order = steer(Side) | camp | march
 
-pub fn Reign.new(take world: Planet) -> Reign { Reign { world, realm: Kingdom.new(planet.start) } }
+pub fn Reign.new(take world: Planet) -> Reign {
+  Reign { world, realm: Kingdom.new(planet.start), crops: Fields.new() }
+}
+
+pub fn Reign.is_over(self) -> Bool { @stores == 0 }
 
 pub fn Reign.sun_height(self) -> Height { sky.sun_height(@realm.place(), @time) }
 
+pub fn Reign.is_resting(self) -> Bool { @realm.is_camped or @realm.is_barred(@world) }
+
 pub fn Reign.obey(edit self, order: Order) {
+  claim @stores == old @stores and @time == old @time and identical(@crops, old @crops)
+  claim @realm.cell == old @realm.cell and @realm.stride == old @realm.stride
+
+  if @is_over() { return }
   match order {
     :steer(side) => @realm.steer(side)
     :camp => @realm.set_camped(true)
@@ -26,6 +43,43 @@ pub fn Reign.obey(edit self, order: Order) {
 }
 
 pub fn Reign.pass_minute(edit self) {
+  claim if old @stores == 0 { identical(self, old self) } else { @time == old @time + 1 }
+
+  // The stores gain only the harvest, and lose only a minute's food and what the sun spoils at the
+  // place that the kingdom has now reached.
+  claim if old @stores > 0 {
+    @stores == max(
+      0,
+      old @stores
+        + harvest_due(old self, self) * 1000
+        - upkeep.appetite(@time, (old self).is_resting())
+        - upkeep.harm(sky.sun_height(@realm.place(), @time)),
+    )
+  }
+
+  // A field's day of recovery starts exactly when it yields.
+  claim if harvest_due(old self, self) > 0 {
+    @crops.reaped_at.get(@realm.cell) == @time
+  } else {
+    identical(@crops, old @crops)
+  }
+
+  if @is_over() { return }
   @time += 1
-  _ = @realm.pass_minute(@world)
+  progress = @realm.pass_minute(@world)
+  var harvest: Sacks = 0
+  if progress is :arrived and @world.terrain(@realm.cell) is :field {
+    harvest = @crops.reap(@realm.cell, @time)
+  }
+
+  cost = upkeep.appetite(@time, progress is :rested) + upkeep.harm(@sun_height())
+  @stores = max(@stores + harvest * loaves_per_sack - cost, 0)
+}
+
+// A whole stock is due for stepping onto a field that has been left alone for 24 hours.
+spec fn harvest_due(before: Reign, after: Reign) -> Int {
+  cell = after.realm.cell
+  if cell == before.realm.cell or before.world.terrain(cell) is not :field { return 0 }
+  if before.crops.reaped_at.get(cell) is some(reaped) and after.time < reaped + 24 * 60 { return 0 }
+  fields.full_stock(cell.row)
 }

@@ -5,6 +5,7 @@ import ./app { App }
 import ./map_view
 import ./reign { Order }
 import ./sky
+import ./upkeep
 
 // A day takes 43 seconds.
 const beat = 60ms
@@ -36,6 +37,7 @@ pub fn show(edit app: App) {
   if ui.is_pressed(:char('q')) { ui.quit() }
 
   ui.label("Day {app.game.time / sky.day + 1}, northern {sky.season(app.game.time).name}")
+  ui.label("Stores {app.game.stores.ceil_div(upkeep.loaves_per_sack)}")
   ui.canvas((edit frame) => map_view.draw(edit frame, app.game))
   ui.label("↑↓ steer  Space camp  q quit")
 }

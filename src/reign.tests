@@ -1,0 +1,80 @@
+import ./globe { Cell }
+
+const first_planet = Planet.new(1)
+
+fn reign_at(cell: Cell, time: Minute, stores: Size = 1_000_000) -> Reign {
+  Reign { world: first_planet, realm: Kingdom.new(cell), crops: Fields.new(), time, stores }
+}
+
+fn Reign.cost_of_minute(edit self) -> Int {
+  before = @stores
+  @pass_minute()
+  before - @stores
+}
+
+test "a camp is scorched by day, spared at dusk and frozen by night" {
+  var game = reign_at(planet.start, 0), costs = List<Int>()
+  game.obey(:camp)
+  for _ in 0..sky.day { costs.push(game.cost_of_minute()) }
+  expect costs[0] == 20 and costs[6 * 60] > 150 and costs[12 * 60] == 20 and costs[18 * 60] > 150
+}
+
+test "the same polar midnight is mild in summer and freezing in winter" {
+  midnight = Cell { column: 12, row: 0 }
+  var summer = reign_at(midnight, 2 * sky.day), winter = reign_at(midnight, 6 * sky.day)
+  expect summer.cost_of_minute() == 52
+  expect winter.cost_of_minute() > 64 + 150
+}
+
+test "frost bites partway through a step, even one across the seam" {
+  column = each(20, 47)
+  var game = reign_at(Cell { column, row: 0 }, 0)
+
+  // Finds a time at which the cell is mild, and the frost line lies just west of it.
+  while not 0 <= game.sun_height() - sky.frost_line < 10
+      or sky.sun_height(game.realm.place(), game.time + 1) <= game.sun_height() {
+    game.time += 1
+  }
+
+  for _ in 0..5 { game.pass_minute() }
+  expect game.realm.cell.column == column
+  expect sky.climate(sky.sun_height(game.realm.cell.center(), game.time)) is :mild
+  expect game.cost_of_minute() > upkeep.appetite(game.time, false)
+}
+
+test "the reign ends with the last loaf, and then nothing changes" {
+  var game = reign_at(planet.start, 0, stores: 41)
+  game.pass_minute()
+  expect game.stores == 1 and not game.is_over()
+  game.pass_minute()
+  expect game.is_over()
+  ended = game
+  game.obey(each(:camp, :steer(:north)))
+  game.pass_minute()
+  expect game == ended
+}
+
+// The model keeps every harvest in a list, and has its own copy of the rules in README.md.
+test "the stores agree with a plain ledger" (seed: u8, orders: List<Order>) {
+  var game = Reign { ..Reign.new(Planet.new(Int(seed))), stores: 10_000_000 }
+  var ledger = game.stores, harvests = List<(Cell, Int)>()
+  for order in orders.first_items(60) {
+    game.obey(order)
+    for _ in 0..90 {
+      (from, place) = (game.realm.cell, game.realm.place())
+      game.pass_minute()
+      cell = game.realm.cell
+      is_stubble = harvests.any(((field, time)) => field == cell and game.time - time < 1440)
+      if cell != from and game.world.terrain(cell) is :field and not is_stubble {
+        ledger += 1000 * [1, 1, 1, 2, 2, 3, 5, 6, 8, 9, 8, 6, 5, 3, 2, 2, 1, 1, 1][cell.row]
+        harvests.push((cell, game.time))
+      }
+
+      ledger -= (40 + 6 * (game.time / 1440)) / if game.realm.place() == place { 2 } else { 1 }
+      height = sky.sun_height(game.realm.place(), game.time)
+      outside = max(-600 - height, height - 1680)
+      if outside > 0 { ledger -= 30 + outside / 15 }
+      expect game.stores == ledger
+    }
+  }
+}
