@@ -1,6 +1,6 @@
 // The kingdom on its legs: where it is, where it's steered, and how it walks.
 import ./globe { Cell, Row }
-import ./legs
+import ./legs { Vigor }
 import ./planet { Planet }
 import ./sky { Place }
 
@@ -14,6 +14,7 @@ pub type Kingdom {
   pub readonly stride: Stride? = none,
   pub readonly course: Row,
   pub readonly is_camped: Bool = false,
+  pub readonly vigor: Vigor = legs.full_vigor,
 }
   claim if @stride is some(stride) { is_one_step_west(@cell, stride.to) }
 
@@ -85,6 +86,17 @@ pub fn Kingdom.pass_minute(edit self, world: Planet) -> Progress {
   // It walks forever, unless it's told to camp or its way is barred.
   claim (result is :rested) == (old @is_camped or (old self).is_barred(world))
 
+  progress = @advance(world)
+  @vigor = if progress is :rested {
+    legs.after_resting(@vigor)
+  } else {
+    legs.after_marching(@vigor)
+  }
+
+  progress
+}
+
+fn Kingdom.advance(edit self, world: Planet) -> Progress {
   if @is_camped { return :rested }
   stride = @stride else @next_stride(world) else {
     // Dropping a course that can't be followed lets a single key turn the other way.
@@ -104,7 +116,7 @@ pub fn Kingdom.pass_minute(edit self, world: Planet) -> Progress {
 
 fn Kingdom.next_stride(self, world: Planet) -> Stride? {
   to = try next_cell(world, @cell, @course)
-  Stride { to, minutes: legs.step_minutes(@cell.row, to.row), walked: 0 }
+  Stride { to, minutes: legs.step_minutes(@cell.row, to.row, @vigor), walked: 0 }
 }
 
 // Wherever the kingdom is barred, steering one row to one side or the other gets it moving.

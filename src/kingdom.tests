@@ -77,3 +77,14 @@ test "a barred kingdom drops its course, so that one key turns it" {
   kingdom.steer(:south)
   expect kingdom.pass_minute(world) is :walked
 }
+
+test "marching slows the legs, and a few hours in camp restore them" {
+  var kingdom = Kingdom.new(Cell { column: 0, row: 0 })
+  expect kingdom.finish_step() == 11
+  for _ in 0..200 { _ = kingdom.finish_step() }
+  expect kingdom.vigor == 0 and kingdom.finish_step() == 12
+  kingdom.set_camped(true)
+  for _ in 0..4 * 60 { _ = kingdom.pass_minute(world) }
+  kingdom.set_camped(false)
+  expect kingdom.finish_step() == 11
+}

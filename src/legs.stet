@@ -1,4 +1,4 @@
-// How long the royal legs take over a step.
+// How long the royal legs take over a step, and how they tire.
 import ./globe { Row, column_width, columns, equator }
 import ./sky { day, dawn_speed }
 
@@ -6,23 +6,45 @@ import ./sky { day, dawn_speed }
 // times `column_width`, written out so that claims can use it.
 const cell_widths = [450, 446, 433, 411, 382, 345, 301, 252, 197, 139]
 
-// Arcminutes of the equator in a minute. Dawn does 15.
-const speed = 13
+// Vigor is the minutes of marching that are left before the legs are at their slowest.
+pub const full_vigor = 36 * 60
+pub type Vigor = Int where 0 <= it <= full_vigor
+
+const vigor_per_minute_of_rest = 10
+
+// These are arcminutes of the equator in an hour. Dawn does 900.
+const fresh_speed = 830
+const spent_speed = 700
 
 // A step that changes rows takes this many minutes more.
-const veer_minutes = 6
+const veer_minutes = 3
 
 // Returns the minutes that it takes to step onto row `to`.
-pub fn step_minutes(from: Row, to: Row) -> Int {
+pub fn step_minutes(from: Row, to: Row, vigor: Vigor) -> Int {
   claim result >= 1
 
-  // Dawn outruns the legs at the equator.
+  // Dawn outruns even fresh legs at the equator.
   claim if to == equator { result > column_width / dawn_speed }
 
-  // A lap at 64° or beyond leaves a quarter of a day to rest.
+  // A lap at 64° or beyond leaves a quarter of a day to rest, even on spent legs.
   claim if (to <= 1 or to >= 17) and from == to { result * columns <= day * 3 / 4 }
 
-  cell_widths[globe.belt(to)].ceil_div(speed) + if from == to { 0 } else { veer_minutes }
+  speed = spent_speed + (fresh_speed - spent_speed) * vigor / full_vigor
+  (cell_widths[globe.belt(to)] * 60).ceil_div(speed) + if from == to { 0 } else { veer_minutes }
+}
+
+pub fn after_marching(vigor: Vigor) -> Vigor { max(vigor - 1, 0) }
+
+pub fn after_resting(vigor: Vigor) -> Vigor { min(vigor + vigor_per_minute_of_rest, full_vigor) }
+
+// Dawn crosses a cell in 30 minutes.
+test step_minutes {
+  9, 9, full_vigor => 33
+  9, 9, 0          => 39
+  8, 9, full_vigor => 36
+  6, 6, full_vigor => 30
+  0, 0, full_vigor => 11
+  18, 18, 0        => 12
 }
 
 test "cells narrow toward the poles as they do on a globe" {

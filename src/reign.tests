@@ -16,14 +16,14 @@ test "a camp is scorched by day, spared at dusk and frozen by night" {
   var game = reign_at(planet.start, 0), costs = List<Int>()
   game.obey(:camp)
   for _ in 0..sky.day { costs.push(game.cost_of_minute()) }
-  expect costs[0] == 20 and costs[6 * 60] > 150 and costs[12 * 60] == 20 and costs[18 * 60] > 150
+  expect costs[0] == 15 and costs[6 * 60] > 150 and costs[12 * 60] == 15 and costs[18 * 60] > 150
 }
 
 test "the same polar midnight is mild in summer and freezing in winter" {
   midnight = Cell { column: 12, row: 0 }
   var summer = reign_at(midnight, 2 * sky.day), winter = reign_at(midnight, 6 * sky.day)
-  expect summer.cost_of_minute() == 52
-  expect winter.cost_of_minute() > 64 + 150
+  expect summer.cost_of_minute() == 38
+  expect winter.cost_of_minute() > 54 + 150
 }
 
 test "frost bites partway through a step, even one across the seam" {
@@ -43,7 +43,7 @@ test "frost bites partway through a step, even one across the seam" {
 }
 
 test "the reign ends with the last loaf, and then nothing changes" {
-  var game = reign_at(planet.start, 0, stores: 41)
+  var game = reign_at(planet.start, 0, stores: 31)
   game.pass_minute()
   expect game.stores == 1 and not game.is_over()
   game.pass_minute()
@@ -70,7 +70,7 @@ test "the stores agree with a plain ledger" (seed: u8, orders: List<Order>) {
         harvests.push((cell, game.time))
       }
 
-      ledger -= (40 + 6 * (game.time / 1440)) / if game.realm.place() == place { 2 } else { 1 }
+      ledger -= (30 + 4 * (game.time / 1440)) / if game.realm.place() == place { 2 } else { 1 }
       height = sky.sun_height(game.realm.place(), game.time)
       outside = max(-600 - height, height - 1680)
       if outside > 0 { ledger -= 30 + outside / 15 }

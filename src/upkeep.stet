@@ -5,8 +5,8 @@ import ./sky { Height, Minute, day, degree, frost_line, heat_line }
 pub const loaves_per_sack = 1000
 
 // These are loaves in a minute.
-const first_appetite = 40
-const daily_growth = 6
+const first_appetite = 30
+const daily_growth = 4
 const least_harm = 30
 const harm_per_degree = 4
 
@@ -30,10 +30,10 @@ pub fn harm(height: Height) -> Int {
 }
 
 test appetite {
-  0, false       => 40
-  0, true        => 20
-  day - 1, false => 40
-  3 * day, false => 58
+  0, false       => 30
+  0, true        => 15
+  day - 1, false => 30
+  3 * day, false => 42
 }
 
 test harm {
