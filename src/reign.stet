@@ -1,4 +1,5 @@
 // One game: a kingdom on a planet, a minute at a time. It knows nothing of the screen.
+import ./chronicle { Chronicle }
 import ./fields { Fields, Sacks }
 import ./kingdom { Kingdom, Side }
 import ./planet { Planet }
@@ -11,17 +12,25 @@ pub type Reign {
   pub readonly world: Planet,
   pub readonly realm: Kingdom,
   pub readonly crops: Fields,
+  pub readonly record: Chronicle,
   pub readonly time: Minute = 0,
   // In loaves. There's no limit, so no part of a harvest is ever left behind.
   pub readonly stores: Size = first_stores,
 }
   // The kingdom is never on a mountain or a sea, or stepping onto one.
   claim @realm.is_on_open_ground(@world)
+  // The chronicle ends where the kingdom is.
+  claim @record.latest().cell == @realm.cell
 
 pub type Order = steer(Side) | camp | march
 
 pub fn Reign.new(take world: Planet) -> Reign {
-  Reign { world, realm: Kingdom.new(planet.start), crops: Fields.new() }
+  Reign {
+    world,
+    realm: Kingdom.new(planet.start),
+    crops: Fields.new(),
+    record: Chronicle.new(planet.start),
+  }
 }
 
 pub fn Reign.is_over(self) -> Bool { @stores == 0 }
@@ -33,6 +42,7 @@ pub fn Reign.is_resting(self) -> Bool { @realm.is_camped or @realm.is_barred(@wo
 pub fn Reign.obey(edit self, order: Order) {
   claim @stores == old @stores and @time == old @time and identical(@crops, old @crops)
   claim @realm.cell == old @realm.cell and @realm.stride == old @realm.stride
+  claim @record.entries == old @record.entries
 
   if @is_over() { return }
   match order {
@@ -64,15 +74,24 @@ pub fn Reign.pass_minute(edit self) {
     identical(@crops, old @crops)
   }
 
+  // The chronicle gains one entry for each step, and the route that it has is never rewritten.
+  claim @record.entries.size
+    == old @record.entries.size + if @realm.cell == old @realm.cell { 0 } else { 1 }
+  claim every at, entry in old @record.entries { @record.entries[at].cell == entry.cell }
+
   if @is_over() { return }
   @time += 1
   progress = @realm.pass_minute(@world)
+  height = sky.sun_height(@realm.place(), @time)
+  @record.note_minute(progress is :rested, sky.climate(height))
+
   var harvest: Sacks = 0
-  if progress is :arrived and @world.terrain(@realm.cell) is :field {
-    harvest = @crops.reap(@realm.cell, @time)
+  if progress is :arrived {
+    if @world.terrain(@realm.cell) is :field { harvest = @crops.reap(@realm.cell, @time) }
+    @record.note_arrival(@realm.cell, harvest)
   }
 
-  cost = upkeep.appetite(@time, progress is :rested) + upkeep.harm(@sun_height())
+  cost = upkeep.appetite(@time, progress is :rested) + upkeep.harm(height)
   @stores = max(@stores + harvest * loaves_per_sack - cost, 0)
 }
 

@@ -3,7 +3,9 @@ import ./globe { Cell }
 const first_planet = Planet.new(1)
 
 fn reign_at(cell: Cell, time: Minute, stores: Size = 1_000_000) -> Reign {
-  Reign { world: first_planet, realm: Kingdom.new(cell), crops: Fields.new(), time, stores }
+  var record = Chronicle.new(Cell { ..cell, column: 0 })
+  for column in 1..=cell.column { record.note_arrival(Cell { ..cell, column }, 0) }
+  Reign { ..Reign.new(first_planet), realm: Kingdom.new(cell), record, time, stores }
 }
 
 fn Reign.cost_of_minute(edit self) -> Int {
@@ -77,4 +79,27 @@ test "the stores agree with a plain ledger" (seed: u8, orders: List<Order>) {
       expect game.stores == ledger
     }
   }
+}
+
+test "the chronicle accounts for every step, sack and minute" (orders: List<Order>) {
+  var game = reign_at(Cell { column: 0, row: 0 }, 0, stores: 10_000_000)
+  var route: List<Cell> = [game.realm.cell], sacks = 0, rest = 0, frost = 0, heat = 0
+  for order in orders.first_items(60) {
+    game.obey(order)
+    for _ in 0..200 {
+      place = game.realm.place()
+      sacks += max(999 - game.cost_of_minute(), 0) / 1000
+      if route.last() != game.realm.cell { route.push(game.realm.cell) }
+      if game.realm.place() == place { rest += 1 }
+      if game.sun_height() < -600 { frost += 1 }
+      if game.sun_height() > 1680 { heat += 1 }
+    }
+  }
+
+  entries = List.filled_by(game.record.lap_count(), lap => copy game.record.lap(lap)).join([])
+  expect entries.map(entry => entry.cell) == route and game.record.harvest() == sacks
+  expect entries.sum(entry => entry.minutes) == game.time
+  expect entries.sum(entry => entry.rest_minutes) == rest
+  expect entries.sum(entry => entry.frost_minutes) == frost
+  expect entries.sum(entry => entry.heat_minutes) == heat
 }
