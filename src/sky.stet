@@ -39,6 +39,10 @@ fn hour_angle(west: Int, time: Minute) -> Int {
   (time % day * dawn_speed - west % full_turn - full_turn / 4).floor_mod(full_turn)
 }
 
+pub fn is_morning(place: Place, time: Minute) -> Bool {
+  hour_angle(place.west, time) >= full_turn / 2
+}
+
 fn radians(angle: Int) -> F64 { F64(angle) / F64(full_turn) * tau }
 
 // Returns the latitude at which the noon sun is overhead, in radians.

@@ -2,10 +2,9 @@
 import extra/term_ui as ui
 import extra/tui { Key }
 import ./app { App }
+import ./gauges
 import ./map_view
 import ./reign { Order }
-import ./sky
-import ./upkeep
 
 // A day takes 43 seconds.
 const beat = 60ms
@@ -36,8 +35,10 @@ pub fn show(edit app: App) {
 
   if ui.is_pressed(:char('q')) { ui.quit() }
 
-  ui.label("Day {app.game.time / sky.day + 1}, northern {sky.season(app.game.time).name}")
-  ui.label("Stores {app.game.stores.ceil_div(upkeep.loaves_per_sack)}")
+  gauges.calendar(app.game)
+  gauges.stores_and_legs(app.game)
   ui.canvas((edit frame) => map_view.draw(edit frame, app.game))
+  gauges.sun(app.game)
+  gauges.herald(app.game)
   ui.label("↑↓ steer  Space camp  q quit")
 }

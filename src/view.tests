@@ -30,11 +30,16 @@ fn Player.wait(edit self, beats: Int) {
   }
 }
 
+// Passes the game's time without drawing each beat.
+fn Player.skip(edit self, minutes: Int) {
+  for _ in 0..minutes { @app.game.pass_minute() }
+}
+
 test "the sunrise moves as time passes" {
   var player = Player.new()
   before = player.screen()
   player.wait(5)
-  expect before.contains("Day 1, northern spring")
+  expect before.contains("Day 1 · spring in the north · lap 1")
   expect player.screen() != before and player.app.game.time == 10
 }
 
@@ -64,4 +69,31 @@ test "the kingdom and its way ahead are drawn, even on a short screen" {
 
 test "a screen of any size can be drawn" (columns: u8, rows: u8) {
   _ = Player.new((Int(columns), Int(rows)))
+}
+
+test "the gauges show the stores, the place and the sun" {
+  var player = Player.new()
+  screen = player.screen()
+  expect screen.contains("60 sacks, eating 43 a day") and screen.contains("32°N 0°W")
+  expect screen.contains("frost ░░░░░░─────●─────────────░░░░░░ heat  0° above the horizon")
+}
+
+test "the herald follows a camp through the day" {
+  (minutes, news) = each(
+    (10, "In camp."),
+    (3 * 60, "Scorching! Losing 5 sacks an hour. Hurry west"),
+    (7 * 60, "dusk is coming"),
+  )
+  var player = Player.new()
+  player.press(" ")
+  player.skip(minutes)
+  expect player.screen().contains(news)
+}
+
+test "the herald tells of a harvest, and of a barred way" {
+  var player = Player.new()
+  while player.app.game.record.latest().harvest == 0 { player.skip(1) }
+  expect player.screen().contains("Reaped 3 sacks.")
+  while not player.app.game.is_resting() { player.skip(1) }
+  expect player.screen().contains("The way is barred!")
 }

@@ -1,0 +1,134 @@
+// The lines above and below the map, which say how the kingdom is doing.
+import extra/term_ui as ui
+import extra/tui { Color, Run, Style }
+import ./globe
+import ./legs
+import ./reign { Reign }
+import ./sky { Climate, degree }
+import ./upkeep { loaves_per_sack }
+import ./words
+
+const muted = Style { dim: true }
+
+// A bar of the stores is full at this many days of food.
+const days_in_full_bar = 4
+
+// The sun's gauge has a mark for every two degrees, and goes this far beyond the safe strip.
+const degrees_per_mark = 2 * degree
+const gauge_margin = 12 * degree
+
+// A warning comes this close to the edge of the strip.
+const warning_margin = 5 * degree
+
+pub table climate_color(climate: Climate) -> Color {
+  :frost => :rgb(110, 200, 255)
+  :mild  => :rgb(255, 214, 110)
+  :heat  => :rgb(255, 84, 60)
+}
+
+fn run(text: Str, style: Style = Style {}) -> Run { Run { text, style } }
+
+// The bar is empty only when the amount is 0.
+fn bar(amount: Int, full: Int, width: Size, color: Color) -> List<Run> {
+  filled = min((amount * width).ceil_div(full), width)
+  [run("■".repeat(filled), Style { color }), run("·".repeat(width - filled), muted)]
+}
+
+pub fn calendar(game: Reign) {
+  season = sky.season(game.time).name
+  ui.row(() => {
+    ui.label("Day {game.time / sky.day + 1}", style: Style { bold: true })
+    ui.label(" · {season} in the north · lap {game.record.lap_count()}", width: :fill)
+    ui.label(words.coordinates(game.realm.place()))
+  })
+}
+
+pub fn stores_and_legs(game: Reign) {
+  daily = upkeep.appetite(game.time, game.is_resting()) * sky.day
+  marching = upkeep.appetite(game.time, false) * sky.day
+  color = climate_color(if game.stores < marching / 2 { :heat } else { :mild })
+  sacks = game.stores.ceil_div(loaves_per_sack).with_noun("sack", "sacks")
+  ui.row(() => {
+    stores = [run("Stores ")] + bar(game.stores, days_in_full_bar * marching, 16, color) + [
+      run(" {sacks}", Style { bold: true }),
+      run(", eating {daily / loaves_per_sack} a day", muted),
+    ]
+    ui.styled_text(stores, wraps: false, width: :fill)
+    ui.styled_text(
+      [run("Legs ")] + bar(game.realm.vigor, legs.full_vigor, 12, :green),
+      wraps: false,
+    )
+  })
+}
+
+// Night is on the left and noon on the right, as they are on the map around the dawn.
+pub fn sun(game: Reign) {
+  height = game.sun_height()
+  lowest = sky.frost_line - gauge_margin
+  marks = (sky.heat_line + gauge_margin - lowest) / degrees_per_mark
+  needle = ((height - lowest) / degrees_per_mark).clamp(0, marks - 1)
+
+  var runs: List<Run> = [run("Sun    "), run("frost ", Style { color: climate_color(:frost) })]
+  for mark in 0..marks {
+    climate = sky.climate(lowest + mark * degrees_per_mark + degrees_per_mark / 2)
+    runs.push(
+      if mark == needle {
+        run("●", Style { bold: true })
+      } else {
+        run(if climate is :mild { "─" } else { "░" }, Style { color: climate_color(climate) })
+      }
+    )
+  }
+
+  degrees = words.whole_degrees(height)
+  side = if degrees < 0 { "below" } else { "above" }
+  runs.push(run(" heat", Style { color: climate_color(:heat) }))
+  runs.push(run("  {degrees.abs()}° {side} the horizon"))
+  ui.styled_text(runs, wraps: false)
+}
+
+// Says the most pressing thing.
+pub fn herald(game: Reign) {
+  climate = sky.climate(game.sun_height())
+  is_urgent = climate is not :mild or game.realm.is_barred(game.world)
+  ui.label(news(game), style: Style { color: climate_color(climate), bold: is_urgent })
+}
+
+fn news(game: Reign) -> Text {
+  height = game.sun_height()
+  if game.realm.is_barred(game.world) { return "The way is barred! Steer {open_sides(game)}." }
+
+  loss = "{(upkeep.harm(height) * 60).ceil_div(loaves_per_sack)} sacks an hour"
+  is_morning = sky.is_morning(game.realm.place(), game.time)
+  match sky.climate(height) {
+    :frost if is_morning => "Freezing! Losing {loss}. Camp for the dawn, or leave the pole."
+    :frost => "Freezing! Losing {loss}. The sun has set, and lies to the west."
+    :heat if is_morning => "Scorching! Losing {loss}. Hurry west, which is quicker near a pole."
+    :heat => "Scorching! Losing {loss}. The dawn is lost, but dusk is coming."
+    :mild if game.realm.is_camped => "In camp. The legs recover, and the people eat half as much."
+    :mild if is_morning and height > sky.heat_line - warning_margin => "The day is close behind."
+    :mild if is_morning and height < sky.frost_line + warning_margin =>
+      "The night is just ahead. Camp, or veer toward the equator."
+    :mild => calm_news(game)
+  }
+}
+
+fn open_sides(game: Reign) -> Str {
+  if game.world.step(game.realm.cell, :northwest) is none { return "south" }
+  if game.world.step(game.realm.cell, :southwest) is none { "north" } else { "north or south" }
+}
+
+fn calm_news(game: Reign) -> Text {
+  harvest = game.record.latest().harvest
+  if harvest > 0 { return "Reaped {harvest.with_noun("sack", "sacks")}." }
+
+  row = game.realm.cell.row
+  lead = globe.column_width / sky.dawn_speed - legs.step_minutes(row, row, game.realm.vigor)
+  if lead > 0 {
+    "At this latitude the legs outrun the sun."
+  } else if lead < 0 {
+    "At this latitude the sun outruns the legs."
+  } else {
+    "At this latitude the legs keep pace with the sun."
+  }
+}
