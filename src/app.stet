@@ -2,6 +2,16 @@
 import ./planet { Planet }
 import ./reign { Reign }
 
-pub data App { game: Reign }
+// The chronicle's page has the lap that's selected.
+pub type Page = map | chronicle(Size)
+
+pub data App { game: Reign, page: Page = :map }
 
 pub fn App.new(seed: Int) -> App { App { game: Reign.new(Planet.new(seed)) } }
+
+pub fn App.open_chronicle(edit self) { @page = :chronicle(@game.record.lap_count() - 1) }
+
+pub fn App.pass_minutes(edit self, minutes: Size) {
+  for _ in 0..minutes { @game.pass_minute() }
+  if @game.is_over() { @open_chronicle() }
+}

@@ -1,7 +1,8 @@
 // What the screen shows, and what each key does.
 import extra/term_ui as ui
-import extra/tui { Key }
+import extra/tui { Key, Run, Style }
 import ./app { App }
+import ./chronicle_view
 import ./gauges
 import ./map_view
 import ./reign { Order }
@@ -19,10 +20,23 @@ const order_keys: [(Order, [Key; 3]); 4] = [
 ]
 
 pub fn show(edit app: App) {
-  if ui.every("clock", beat) {
-    for _ in 0..minutes_per_beat { app.game.pass_minute() }
+  match app.page {
+    :map => map_page(edit app)
+    :chronicle(lap) => chronicle_page(edit app, lap)
   }
 
+  if ui.is_pressed(:char('q')) { ui.quit() }
+}
+
+fn map_page(edit app: App) {
+  gauges.calendar(app.game)
+  gauges.stores_and_legs(app.game)
+  ui.canvas((edit frame) => map_view.draw(edit frame, app.game))
+  gauges.sun(app.game)
+  gauges.herald(app.game)
+  key_line([("↑↓", "steer"), ("Space", "camp"), ("c", "chronicle"), ("q", "quit")])
+
+  if ui.every("clock", beat) { app.pass_minutes(minutes_per_beat) }
   for (order, keys) in order_keys {
     for key in keys {
       if ui.is_pressed(key) { app.game.obey(order) }
@@ -33,12 +47,32 @@ pub fn show(edit app: App) {
     app.game.obey(if app.game.realm.is_camped { :march } else { :camp })
   }
 
-  if ui.is_pressed(:char('q')) { ui.quit() }
+  if ui.is_pressed(:char('c')) { app.open_chronicle() }
+}
 
-  gauges.calendar(app.game)
-  gauges.stores_and_legs(app.game)
-  ui.canvas((edit frame) => map_view.draw(edit frame, app.game))
-  gauges.sun(app.game)
-  gauges.herald(app.game)
-  ui.label("↑↓ steer  Space camp  q quit")
+fn chronicle_page(edit app: App, lap: Size) {
+  is_over = app.game.is_over()
+  ui.label("The Chronicle of Laps", style: Style { bold: true })
+  opening = if is_over { "The stores gave out after" } else { "The reign has lasted" }
+  ui.label("{opening} {chronicle_view.summary(app.game)}.")
+  app.page = :chronicle(chronicle_view.show(app.game, lap))
+
+  if is_over {
+    key_line([("↑↓", "choose a lap"), ("q", "quit")])
+  } else {
+    key_line([("↑↓", "choose a lap"), ("c", "back to the map"), ("q", "quit")])
+    if ui.is_pressed(:char('c')) or ui.is_pressed(:escape) { app.page = :map }
+  }
+}
+
+fn key_line(keys: [(Str, Str)]) {
+  ui.row(gap: 2, () => {
+    for (key, action) in keys {
+      runs = [
+        Run { text: key, style: Style { bold: true } },
+        Run { text: " {action}", style: Style { dim: true } },
+      ]
+      ui.styled_text(runs, wraps: false)
+    }
+  })
 }

@@ -31,9 +31,7 @@ fn Player.wait(edit self, beats: Int) {
 }
 
 // Passes the game's time without drawing each beat.
-fn Player.skip(edit self, minutes: Int) {
-  for _ in 0..minutes { @app.game.pass_minute() }
-}
+fn Player.skip(edit self, minutes: Int) { @app.pass_minutes(minutes) }
 
 test "the sunrise moves as time passes" {
   var player = Player.new()
@@ -68,7 +66,8 @@ test "the kingdom and its way ahead are drawn, even on a short screen" {
 }
 
 test "a screen of any size can be drawn" (columns: u8, rows: u8) {
-  _ = Player.new((Int(columns), Int(rows)))
+  var player = Player.new((Int(columns), Int(rows)))
+  player.press("c")
 }
 
 test "the gauges show the stores, the place and the sun" {
@@ -96,4 +95,46 @@ test "the herald tells of a harvest, and of a barred way" {
   expect player.screen().contains("Reaped 3 sacks.")
   while not player.app.game.is_resting() { player.skip(1) }
   expect player.screen().contains("The way is barred!")
+}
+
+// Walks north to the ice, and then around it.
+fn Player.walk_laps(edit self, laps: Int) {
+  @press(up.repeat(5))
+  while @app.game.record.finished_laps() < laps and not @app.game.is_over() { @skip(1) }
+}
+
+test "time stands still in the chronicle" {
+  var player = Player.new()
+  player.press("c")
+  player.wait(5)
+  expect player.app.game.time == 0 and player.screen().contains("The reign has lasted 0 hours")
+  player.press(each("c", "\x1b"))
+  player.wait(5)
+  expect player.app.game.time == 10
+}
+
+test "the chronicle draws the selected lap where it was walked" {
+  var player = Player.new()
+  player.walk_laps(1)
+  player.press("c")
+  expect player.screen().contains("Lap 2 began") and player.screen().contains("1 lap walked")
+  expect player.screen().lines()[2].starts_with("·".repeat(43) + "    ♜")
+
+  player.press(up)
+  screen = player.screen()
+  map = screen.lines()[2..21].map(line => line.pad_end(48).char_list())
+  expect screen.contains("Lap 1 began on day 1, in spring.")
+  for column in 0..48 {
+    drawn = List
+      .filled_by(19, row => row)
+      .filter(row => { map[row][47 - column] is not ' ' | '^' | '~' | '·' })
+    expect drawn == [max(5 - column, 0)]
+  }
+}
+
+test "the chronicle opens when the stores give out, and there's no way back" {
+  var player = Player.new()
+  player.skip(3000)
+  player.press("c")
+  expect player.screen().contains("The stores gave out after")
 }
