@@ -46,7 +46,8 @@ pub fn show(game: Reign, selected: Size) -> Size {
 pub fn summary(game: Reign) -> Text {
   laps = game.record.finished_laps().with_noun("lap", "laps")
   sacks = game.record.harvest().with_noun("sack", "sacks")
-  "{words.days_and_hours(game.time)}, with {laps} walked and {sacks} reaped"
+  opening = if game.is_over() { "The stores gave out after" } else { "Reigned for" }
+  "{opening} {words.days_and_hours(game.time)}: {laps} walked, {sacks} reaped."
 }
 
 fn lap_figure(lap: [Entry], number: Size, column: Size) -> Text {

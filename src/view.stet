@@ -19,50 +19,114 @@ const order_keys: [(Order, [Key; 3]); 4] = [
   (:camp, [:right, :char('d'), :char('l')]),
 ]
 
-pub fn show(edit app: App) {
-  match app.page {
-    :map => map_page(edit app)
-    :chronicle(lap) => chronicle_page(edit app, lap)
+const help_lines = [
+  "Your kingdom freezes by night and scorches by day, so it walks west",
+  "forever. Keep it in the rosy strip of sunrise, and keep it fed.",
+  "",
+  "Walk over fields to reap them. They take a full day to grow back.",
+  "The richest lie at the equator, where the dawn outruns your legs.",
+  "Near the poles a lap is short, and there is time to camp and rest.",
+  "The seasons tilt the strip, and each day there are more mouths.",
+  "",
+  `♜Λ you   ‹ your way   /\ mountains   ~~ sea`,
+  "WW 8 or 9 sacks   ww 3 to 6   '' 1 or 2   __ reaped",
+  "",
+]
+
+pub fn show(edit state: App) {
+  match state.page {
+    :help | :map => map_page(edit state)
+    :chronicle(lap) => chronicle_page(edit state, lap)
   }
 
-  if ui.is_pressed(:char('q')) { ui.quit() }
+  if state.page is :help { help_dialog(edit state) }
+  if state.is_confirming_quit { quit_dialog(edit state) }
+
+  // Q is beside the steering keys, so it asks before it ends a reign.
+  if ui.is_pressed(:char('q')) {
+    if state.game.is_over() { ui.quit() } else { state.is_confirming_quit = true }
+  }
 }
 
-fn map_page(edit app: App) {
-  gauges.calendar(app.game)
-  gauges.stores_and_legs(app.game)
-  ui.canvas((edit frame) => map_view.draw(edit frame, app.game))
-  gauges.sun(app.game)
-  gauges.herald(app.game)
-  key_line([("↑↓", "steer"), ("Space", "camp"), ("c", "chronicle"), ("q", "quit")])
+fn map_page(edit state: App) {
+  gauges.calendar(state.game)
+  gauges.stores_and_legs(state.game)
+  ui.canvas((edit frame) => map_view.draw(edit frame, state.game))
+  gauges.sun(state.game)
+  if state.is_paused {
+    ui.label("Paused. You can set a course, and press p to go on.", style: Style { bold: true })
+  } else {
+    gauges.herald(state.game)
+  }
 
-  if ui.every("clock", beat) { app.pass_minutes(minutes_per_beat) }
+  camp = if state.game.realm.is_camped { "march" } else { "camp" }
+  key_line([
+    ("↑↓", "steer"),
+    ("Space", camp),
+    ("p", "pause"),
+    ("c", "chronicle"),
+    ("?", "help"),
+    ("q", "quit"),
+  ])
+
+  if state.is_running() and ui.every("clock", beat) { state.pass_minutes(minutes_per_beat) }
   for (order, keys) in order_keys {
     for key in keys {
-      if ui.is_pressed(key) { app.game.obey(order) }
+      if ui.is_pressed(key) { state.game.obey(order) }
     }
   }
 
   if ui.is_pressed(:char(' ')) {
-    app.game.obey(if app.game.realm.is_camped { :march } else { :camp })
+    state.game.obey(if state.game.realm.is_camped { :march } else { :camp })
   }
 
-  if ui.is_pressed(:char('c')) { app.open_chronicle() }
+  if ui.is_pressed(:char('p')) { state.is_paused = not state.is_paused }
+  if ui.is_pressed(:char('c')) { state.open_chronicle() }
+  if ui.is_pressed(:char('?')) { state.page = :help }
 }
 
-fn chronicle_page(edit app: App, lap: Size) {
-  is_over = app.game.is_over()
-  ui.label("The Chronicle of Laps", style: Style { bold: true })
-  opening = if is_over { "The stores gave out after" } else { "The reign has lasted" }
-  ui.label("{opening} {chronicle_view.summary(app.game)}.")
-  app.page = :chronicle(chronicle_view.show(app.game, lap))
+fn chronicle_page(edit state: App, lap: Size) {
+  is_over = state.game.is_over()
+  ui.label("The Chronicle of Planet {state.planet_number}", style: Style { bold: true })
+  ui.label(chronicle_view.summary(state.game))
+  state.page = :chronicle(chronicle_view.show(state.game, lap))
 
   if is_over {
-    key_line([("↑↓", "choose a lap"), ("q", "quit")])
+    key_line([
+      ("↑↓", "choose a lap"),
+      ("r", "reign here again"),
+      ("n", "new planet"),
+      ("q", "quit"),
+    ])
+    if ui.is_pressed(:char('r')) { state.begin_again(state.planet_number) }
+    if ui.is_pressed(:char('n')) { state.begin_again(app.random_planet_number()) }
   } else {
     key_line([("↑↓", "choose a lap"), ("c", "back to the map"), ("q", "quit")])
-    if ui.is_pressed(:char('c')) or ui.is_pressed(:escape) { app.page = :map }
+    if ui.is_pressed(:char('c')) or ui.is_pressed(:escape) { state.page = :map }
   }
+}
+
+fn help_dialog(edit state: App) {
+  ui.dialog("help", "The Kingdom of Dawn", width: :fixed(72), () => {
+    for line in help_lines { ui.label(line) }
+    key_line([("↑↓", "set the course, a row for each press"), ("Space", "camp, or march on")])
+    key_line([("Enter", if state.game.time == 0 { "begin the reign" } else { "go on" })])
+    for key in [Key.enter, :char(' '), :escape, :char('?')] {
+      if ui.is_pressed(key) { state.page = :map }
+    }
+
+    if ui.is_pressed(:char('q')) {
+      if state.game.time == 0 { ui.quit() } else { state.is_confirming_quit = true }
+    }
+  })
+}
+
+fn quit_dialog(edit state: App) {
+  ui.dialog("quit", "Give up the throne?", width: :fixed(30), () => {
+    key_line([("y", "quit"), ("n", "reign on")])
+    if ui.is_pressed(:char('y')) { ui.quit() }
+    if ui.is_pressed(:char('n')) or ui.is_pressed(:escape) { state.is_confirming_quit = false }
+  })
 }
 
 fn key_line(keys: [(Str, Str)]) {

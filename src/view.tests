@@ -4,16 +4,17 @@ import extra/tui { Frame }
 const up = "\x1b[A"
 const down = "\x1b[B"
 
-type Player { app: App, session: ui.Session }
+type Player { state: App, session: ui.Session }
 
 fn Player.new(size: (Int, Int) = (80, 24)) -> Player {
-  var player = Player { app: App.new(1), session: ui.Session.new(size) }
+  var player = Player { state: App.new(1), session: ui.Session.new(size) }
   _ = player.frame()
+  player.press("\r")
   player
 }
 
 fn Player.frame(edit self) -> Frame {
-  @session.render((edit provider) => with ui.View = edit provider { show(edit @app) })
+  @session.render((edit provider) => with ui.View = edit provider { show(edit @state) })
 }
 
 fn Player.screen(edit self) -> Text { @frame().text() }
@@ -31,33 +32,33 @@ fn Player.wait(edit self, beats: Int) {
 }
 
 // Passes the game's time without drawing each beat.
-fn Player.skip(edit self, minutes: Int) { @app.pass_minutes(minutes) }
+fn Player.skip(edit self, minutes: Int) { @state.pass_minutes(minutes) }
 
 test "the sunrise moves as time passes" {
   var player = Player.new()
   before = player.screen()
   player.wait(5)
   expect before.contains("Day 1 · spring in the north · lap 1")
-  expect player.screen() != before and player.app.game.time == 10
+  expect player.screen() != before and player.state.game.time == 10
 }
 
 test "the arrows, WASD and vi's keys steer" {
   (north, south) = each((up, down), ("w", "s"), ("k", "j"))
   var player = Player.new()
   player.press(north + north)
-  expect player.app.game.realm.course == 3
+  expect player.state.game.realm.course == 3
   player.press(south)
-  expect player.app.game.realm.course == 4
+  expect player.state.game.realm.course == 4
 }
 
 test "Space makes camp and breaks it" {
   var player = Player.new()
   player.press(" ")
   player.wait(3)
-  expect player.app.game.realm.place().west == 0
+  expect player.state.game.realm.place().west == 0
   player.press(" ")
   player.wait(3)
-  expect player.app.game.realm.place().west > 0
+  expect player.state.game.realm.place().west > 0
 }
 
 test "the kingdom and its way ahead are drawn, even on a short screen" {
@@ -67,7 +68,7 @@ test "the kingdom and its way ahead are drawn, even on a short screen" {
 
 test "a screen of any size can be drawn" (columns: u8, rows: u8) {
   var player = Player.new((Int(columns), Int(rows)))
-  player.press("c")
+  for key in ["c", "q"] { player.press(key) }
 }
 
 test "the gauges show the stores, the place and the sun" {
@@ -91,26 +92,26 @@ test "the herald follows a camp through the day" {
 
 test "the herald tells of a harvest, and of a barred way" {
   var player = Player.new()
-  while player.app.game.record.latest().harvest == 0 { player.skip(1) }
+  while player.state.game.record.latest().harvest == 0 { player.skip(1) }
   expect player.screen().contains("Reaped 3 sacks.")
-  while not player.app.game.is_resting() { player.skip(1) }
+  while not player.state.game.is_resting() { player.skip(1) }
   expect player.screen().contains("The way is barred!")
 }
 
 // Walks north to the ice, and then around it.
 fn Player.walk_laps(edit self, laps: Int) {
   @press(up.repeat(5))
-  while @app.game.record.finished_laps() < laps and not @app.game.is_over() { @skip(1) }
+  while @state.game.record.finished_laps() < laps and not @state.game.is_over() { @skip(1) }
 }
 
 test "time stands still in the chronicle" {
   var player = Player.new()
   player.press("c")
   player.wait(5)
-  expect player.app.game.time == 0 and player.screen().contains("The reign has lasted 0 hours")
+  expect player.state.game.time == 0 and player.screen().contains("Reigned for 0 hours")
   player.press(each("c", "\x1b"))
   player.wait(5)
-  expect player.app.game.time == 10
+  expect player.state.game.time == 10
 }
 
 test "the chronicle draws the selected lap where it was walked" {
@@ -137,4 +138,53 @@ test "the chronicle opens when the stores give out, and there's no way back" {
   player.skip(3000)
   player.press("c")
   expect player.screen().contains("The stores gave out after")
+}
+
+test "time stands still while paused, in the help and at the question about quitting" {
+  (stop, text, resume) = each(
+    ("p", "Paused.", "p"),
+    ("?", "Your kingdom freezes by night", "\r"),
+    ("q", "Give up the throne?", "n"),
+  )
+  var player = Player.new()
+  player.press(stop)
+  player.wait(5)
+  expect player.state.game.time == 0 and player.screen().contains(text)
+  player.press(resume)
+  player.wait(5)
+  expect player.state.game.time == 10 and not player.session.has_quit()
+}
+
+test "after a reign, r begins another on the same planet and n on a new one" {
+  key = each("r", "n")
+  var player = Player.new()
+  player.press(key)
+  player.skip(3000)
+  expect player.state.planet_number == 1
+  player.press(key)
+  expect player.state.game.time == 0 and player.screen().contains("Paused.")
+  expect (player.state.game.world == App.new(1).game.world) == (key == "r")
+}
+
+test "q quits at once when the reign is over" {
+  var player = Player.new()
+  player.skip(3000)
+  player.press("q")
+  expect player.session.has_quit()
+}
+
+test "no keys leave a fallen kingdom on the map, or select a missing lap" (choices: List<u8>) {
+  var player = Player.new((60, 12))
+  for choice in choices.first_items(40) {
+    events = player.session.active_events()
+    player.session.send_event(events[choice % events.size])
+    player.wait(1)
+    if player.state.is_running() { player.skip(200) }
+    _ = player.frame()
+    if player.state.page is :chronicle(lap) {
+      expect lap < player.state.game.record.lap_count()
+    } else {
+      expect not player.state.game.is_over()
+    }
+  }
 }

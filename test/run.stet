@@ -25,12 +25,15 @@ fn main() {
     input_permit: exec.any_input(),
   }
 
-  // To pass arguments, write "{program} ARG" in place of `program`.
-  :started(child) = exec.start(program, options) else panic("it didn't start")
+  :started(child) = exec.start("{program} 1", options) else panic("it didn't start")
   terminal = Exec.stream(child, :input) else panic("it has no terminal")
   var screen = tui.Pane.new(80, 24, 0)
-  wait_for(terminal, edit screen, "Day 1")
-  terminal.add("q".bytes)
+  wait_for(terminal, edit screen, "begin the reign")
+  terminal.add("\r".bytes)
+  wait_for(terminal, edit screen, "Reaped 3 sacks.")
+  terminal.add("c".bytes)
+  wait_for(terminal, edit screen, "The Chronicle of Planet 1")
+  terminal.add("qy".bytes)
 
   // Read to the end, since it can't end while the terminal's buffer is full.
   while tasks.limit_waits(10s, () => terminal.next()) is not none {}
