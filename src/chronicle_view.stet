@@ -10,6 +10,10 @@ import ./sky { Climate }
 import ./words
 
 const list_width = 29
+
+// With this many columns, the map is drawn twice as wide.
+pub const widest = 2 * columns + 1 + list_width
+
 const paper: Color = :rgb(30, 26, 34)
 
 // A rest that's at least this long is marked on the map.
@@ -26,7 +30,7 @@ const lap_columns = [
 pub fn show(game: Reign, selected: Size) -> Size {
   var lap = selected
   ui.with_size((width, _) => ui.row(height: :fill, gap: 1, () => {
-    cell_width = if width > 2 * columns + list_width { 2 } else { 1 }
+    cell_width = if width >= widest { 2 } else { 1 }
     ui.canvas(width: :fixed(columns * cell_width), (edit frame) => {
       draw_map(edit frame, game, selected, cell_width)
     })

@@ -4,7 +4,7 @@ import extra/tui { Color, Run, Style }
 import ./globe
 import ./legs
 import ./reign { Reign }
-import ./sky { Climate, degree }
+import ./sky { Climate, Place, degree }
 import ./upkeep { loaves_per_sack }
 import ./words
 
@@ -107,10 +107,17 @@ fn news(game: Reign) -> Text {
     :heat => "Scorching! Losing {loss}. The dawn is lost, but dusk is coming."
     :mild if game.realm.is_camped => "In camp. The legs recover, and the people eat half as much."
     :mild if is_morning and height > sky.heat_line - warning_margin => "The day is close behind."
-    :mild if is_morning and height < sky.frost_line + warning_margin =>
+    :mild if height < sky.frost_line + warning_margin and is_frost_ahead(game) =>
       "The night is just ahead. Camp, or veer toward the equator."
     :mild => calm_news(game)
   }
+}
+
+// Near a pole the sun can skim the frost line all night without crossing it.
+fn is_frost_ahead(game: Reign) -> Bool {
+  here = game.realm.place()
+  ahead = Place { ..here, west: here.west + 4 * globe.column_width }
+  sky.climate(sky.sun_height(ahead, game.time)) is :frost
 }
 
 fn open_sides(game: Reign) -> Str {

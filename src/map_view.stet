@@ -7,6 +7,7 @@ import ./sky { Climate, Height, Place, degree, frost_line, heat_line }
 
 // A cell is two characters wide, so that it looks square.
 const character_width = column_width / 2
+pub const planet_width = 2 * globe.columns
 
 // How many steps of the way ahead are marked.
 const steps_shown = 10
@@ -30,11 +31,11 @@ fn mix(from: u8, to: u8, percent: Int) -> u8 { u8(from + (Int(to) - from) * perc
 // The color jumps at the frost line and the heat line, so that the safe strip has sharp edges.
 fn sunlight(height: Height) -> Rgb {
   match sky.climate(height) {
-    :frost => if height < frost_line - 14 * degree { rgb(8, 10, 30) } else { rgb(18, 24, 62) }
-    :heat => if height > heat_line + 14 * degree { rgb(244, 226, 178) } else { rgb(240, 196, 122) }
+    :frost => if height < frost_line - 14 * degree { rgb(8, 10, 30) } else { rgb(8, 16, 76) }
+    :heat => if height > heat_line + 14 * degree { rgb(244, 226, 178) } else { rgb(240, 210, 110) }
     :mild => {
       band = (height - frost_line) * 5 / (heat_line - frost_line + 1)
-      rgb(88, 52, 112).mixed(rgb(176, 84, 56), band * 25)
+      rgb(96, 44, 124).mixed(rgb(176, 84, 56), band * 25)
     }
   }
 }
@@ -88,7 +89,7 @@ fn style(look: Look, height: Height) -> Style {
 }
 
 // The camera follows the kingdom, so the seam is never at the edge of the view. The west is on the
-// left, and the map repeats if the screen is wider than the planet.
+// left.
 //
 // Characters are counted westward from the seam, and each cell's center lies between its two.
 data Camera { left_character: Int, top_row: Int }

@@ -4,12 +4,16 @@ import extra/tui { Key, Run, Style }
 import ./app { App }
 import ./chronicle_view
 import ./gauges
+import ./globe
 import ./map_view
 import ./reign { Order }
 
 // A day takes 43 seconds.
 const beat = 60ms
 const minutes_per_beat = 2
+
+// Each page has the map and five lines of text.
+const page_rows = globe.rows + 5
 
 // The arrows, WASD and vi's keys all work.
 const order_keys: [(Order, [Key; 3]); 4] = [
@@ -21,7 +25,7 @@ const order_keys: [(Order, [Key; 3]); 4] = [
 
 const help_lines = [
   "Your kingdom freezes by night and scorches by day, so it walks west",
-  "forever. Keep it in the rosy strip of sunrise, and keep it fed.",
+  "forever. Keep it in the rosy, dotted strip of sunrise, and feed it.",
   "",
   "Walk over fields to reap them. They take a full day to grow back.",
   "The richest lie at the equator, where the dawn outruns your legs.",
@@ -35,8 +39,8 @@ const help_lines = [
 
 pub fn show(edit state: App) {
   match state.page {
-    :help | :map => map_page(edit state)
-    :chronicle(lap) => chronicle_page(edit state, lap)
+    :help | :map => centered(map_view.planet_width, () => map_page(edit state))
+    :chronicle(lap) => centered(chronicle_view.widest, () => chronicle_page(edit state, lap))
   }
 
   if state.page is :help { help_dialog(edit state) }
@@ -46,6 +50,14 @@ pub fn show(edit state: App) {
   if ui.is_pressed(:char('q')) {
     if state.game.is_over() { ui.quit() } else { state.is_confirming_quit = true }
   }
+}
+
+// Keeps a page together in the middle of a large screen.
+fn centered(width: Size, page: fn()) {
+  ui.with_size((columns, rows) => {
+    padding = (max(columns - width, 0) / 2, max(rows - page_rows, 0) / 2)
+    ui.column(height: :fill, padding: padding, page)
+  })
 }
 
 fn map_page(edit state: App) {

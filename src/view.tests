@@ -188,3 +188,19 @@ test "no keys leave a fallen kingdom on the map, or select a missing lap" (choic
     }
   }
 }
+
+test "a large screen has the page in its middle" {
+  var player = Player.new((136, 44))
+  expect player.screen().lines()[10].starts_with(" ".repeat(20) + "Day 1")
+  player.press("c")
+  expect player.screen().lines()[10].starts_with(" ".repeat(5) + "The Chronicle")
+}
+
+test "the herald warns of the night before the frost bites" {
+  var player = Player.new()
+  player.press(up.repeat(5))
+  while player.state.game.sun_height() > -8 * 60 { player.skip(1) }
+  expect player.screen().contains("The night is just ahead.")
+  while player.state.game.sun_height() >= -10 * 60 { player.skip(1) }
+  expect player.screen().contains("Freezing! Losing 2 sacks an hour. Camp for the dawn")
+}
