@@ -28,7 +28,11 @@ spec fn has_no_dead_end(land: Land) -> Bool {
 
 pub fn Planet.terrain(self, cell: Cell) -> Terrain { @land[cell.row][cell.column] }
 
-pub fn Planet.is_open(self, cell: Cell) -> Bool { is_open_in(@land, cell) }
+pub fn Planet.is_open(self, cell: Cell) -> Bool {
+  claim result == (@terrain(cell) is not :mountain | :sea)
+
+  is_open_in(@land, cell)
+}
 
 // Returns the cell that a step leads to, or none if the way is barred.
 pub fn Planet.step(self, from: Cell, heading: Heading) -> Cell? { step_in(@land, from, heading) }

@@ -1,6 +1,7 @@
 // One game: a kingdom on a planet, a minute at a time. It knows nothing of the screen.
 import ./chronicle { Chronicle }
 import ./fields { Fields, Sacks }
+import ./globe { Cell }
 import ./kingdom { Kingdom, Side }
 import ./planet { Planet }
 import ./sky { Height, Minute }
@@ -73,6 +74,13 @@ pub fn Reign.pass_minute(edit self) {
   } else {
     identical(@crops, old @crops)
   }
+
+  claim every other: Cell {
+    other == @realm.cell or @crops.reaped_at.get(other) == (old @crops).reaped_at.get(other)
+  }
+
+  claim @world == old @world
+  claim @realm.cell == old @realm.cell or kingdom.is_one_step_west(old @realm.cell, @realm.cell)
 
   // The chronicle gains one entry for each step, and the route that it has is never rewritten.
   claim @record.entries.size

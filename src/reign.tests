@@ -1,5 +1,3 @@
-import ./globe { Cell }
-
 const first_planet = Planet.new(1)
 
 fn reign_at(cell: Cell, time: Minute, stores: Size = 1_000_000) -> Reign {
