@@ -50,8 +50,7 @@ pub fn show(game: Reign, selected: Size) -> Size {
 pub fn summary(game: Reign) -> Text {
   laps = game.record.finished_laps().with_noun("lap", "laps")
   sacks = game.record.harvest().with_noun("sack", "sacks")
-  opening = if game.is_over() { "The stores gave out after" } else { "Reigned for" }
-  "{opening} {words.days_and_hours(game.time)}: {laps} walked, {sacks} reaped."
+  "Reigned for {words.days_and_hours(game.time)}: {laps} walked, {sacks} reaped."
 }
 
 fn lap_figure(lap: [Entry], number: Size, column: Size) -> Text {

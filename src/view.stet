@@ -99,7 +99,8 @@ fn map_page(edit state: App) {
 
 fn chronicle_page(edit state: App, lap: Size) {
   is_over = state.game.is_over()
-  ui.label("The Chronicle of Planet {state.planet_number}", style: Style { bold: true })
+  ending = if is_over { ": the stores have given out" } else { "" }
+  ui.label("The Chronicle of Planet {state.planet_number}{ending}", style: Style { bold: true })
   ui.label(chronicle_view.summary(state.game))
   state.page = :chronicle(chronicle_view.show(state.game, lap))
 

@@ -137,7 +137,7 @@ test "the chronicle opens when the stores give out, and there's no way back" {
   var player = Player.new()
   player.skip(3000)
   player.press("c")
-  expect player.screen().contains("The stores gave out after")
+  expect player.screen().contains("The Chronicle of Planet 1: the stores have given out")
 }
 
 test "time stands still while paused, in the help and at the question about quitting" {
