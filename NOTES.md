@@ -10,3 +10,16 @@
 4. Dawn outruns me at the equator, where the harvests are best, and near the poles I have time to rest.
 5. My reign ends when the stores give out, and not before.
 6. The chronicle shows the route that I really walked, lap by lap.
+
+## Other rules
+- The map runs from 72°N to 72°S in 19 rows, and around in 48 columns. Its top and bottom rows are open ice with no fields, and the kingdom can't go beyond them.
+- Every step goes west, northwest or southwest, and may pass diagonally between two obstacles. A change of course takes effect when the present step ends, but a camp stops the kingdom at once.
+- If the kingdom can't veer toward its course, it goes straight on. If that's barred too, it stands, drops its course and counts as resting. Steering breaks camp.
+- A reign starts at sunrise on the spring equinox, at 32°N on the seam, with 60 sacks. The axis tilts by 24°.
+- The people eat about 43 sacks on the first day, and about 6 more on each day after. The stores have no limit.
+- Frost or heat spoils about 2 sacks an hour at the edge of the strip, and a quarter of a sack more for each degree beyond it.
+- A field is reaped on arriving, in any climate. Waiting on it reaps nothing, and crossing its stubble doesn't delay its next crop.
+- The legs are at their slowest after 36 hours of marching, and an hour of rest undoes ten.
+- A lap runs from the seam to the seam, however long it takes.
+- Time stands still in the help, in the chronicle and at the question that q asks during a reign.
+- Nothing is saved. Quitting prints the planet's number and the reign's totals.
