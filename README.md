@@ -21,7 +21,7 @@ It's made for a UTF-8 terminal of at least 80 by 24. With fewer than 256 colors,
 - A field holds 9 sacks at the equator and 1 near the poles. Step on it to reap it all. It grows back in 24 hours.
 - Dawn outruns you in the tropics. So get ahead at a high latitude, dive for a harvest, and climb out before the heat comes.
 - Marching tires the legs. In camp they recover, and the people eat half as much.
-- A day takes 43 seconds, and a year has eight days. In summer a pole's noon scorches, and in winter it's frozen nearly all day.
+- A day takes 43 seconds, and a year has eight days. In summer a pole's noon scorches, and in winter it's frozen for most of the day.
 
 ## What's proved
 - Each minute the stores gain the harvest that's due, and lose only that minute's food and what the sun spoils. Something spoils exactly when the sun, at the kingdom's place and time, is outside the safe strip. The time of day at a longitude is the same on each side of the seam.
