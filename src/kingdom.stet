@@ -17,6 +17,7 @@ pub type Kingdom {
   pub readonly vigor: Vigor = legs.full_vigor,
 }
   claim if @stride is some(stride) { is_one_step_west(@cell, stride.to) }
+  claim if @stride is some(stride) { legs.is_fair_time(@cell.row, stride.to.row, stride.minutes) }
 
 pub spec fn is_one_step_west(from: Cell, to: Cell) -> Bool {
   to.column == (from.column + 1) % globe.columns and -1 <= to.row - from.row <= 1
@@ -26,10 +27,30 @@ pub spec fn Kingdom.is_on_open_ground(self, world: Planet) -> Bool {
   world.is_open(@cell) and if @stride is some(stride) { world.is_open(stride.to) }
 }
 
+// Says how far a minute's march may take a kingdom, in arcminutes of longitude. Dawn does 15.
+pub spec fn is_fair_march(from: Place, to: Place) -> Bool {
+  westward = (to.west - from.west).floor_mod(360 * 60)
+  is_tropical = from.north.abs() < 16 * 60
+  is_polar = from.north.abs() >= 64 * 60 and to.north.abs() >= 64 * 60
+
+  // At the polar pace, a lap takes 18 hours at most.
+  0 < westward <= 45 and (not is_tropical or westward < 15) and (not is_polar or westward >= 20)
+}
+
 pub fn Kingdom.new(cell: Cell) -> Kingdom { Kingdom { cell, course: cell.row } }
 
 // Returns exactly where the kingdom is, which is between two cells during a stride.
 pub fn Kingdom.place(self) -> Place {
+  // It has come as far along the line between the two as it has through the stride's minutes.
+  claim if @stride is some(stride) {
+    result.west == 450 * @cell.column + 450 * stride.walked / stride.minutes
+      and result.north
+        == 480 * (9 - @cell.row)
+          + 480 * (@cell.row - stride.to.row) * stride.walked / stride.minutes
+  } else {
+    result.west == 450 * @cell.column and result.north == 480 * (9 - @cell.row)
+  }
+
   from = @cell.center()
   stride = @stride else return from
   northward = stride.to.center().north - from.north
@@ -86,6 +107,34 @@ pub fn Kingdom.pass_minute(edit self, world: Planet) -> Progress {
   // It walks forever, unless it's told to camp or its way is barred.
   claim (result is :rested) == (old @is_camped or (old self).is_barred(world))
 
+  claim if result is :rested {
+    @stride == old @stride
+  } else {
+    is_fair_march((old self).place(), @place())
+  }
+
+  // A step takes exactly the time that was set for the legs as they were when it began.
+  claim if old @stride is none and result is not :rested {
+    @stride is some(stride)
+      and stride.walked == 1
+      and stride.minutes == legs.step_minutes(@cell.row, stride.to.row, old @vigor)
+  }
+
+  claim if old @stride is some(stride) and result is not :rested {
+    if stride.walked + 1 == stride.minutes {
+      @cell == stride.to and @stride is none
+    } else {
+      @stride == Stride { ..stride, walked: stride.walked + 1 }
+    }
+  }
+
+  // A minute's rest undoes ten of marching.
+  claim @vigor == (old @vigor + if result is :rested { 10 } else { -1 }).clamp(0, 36 * 60)
+
+  if @stride is some(stride) {
+    proof share_of_a_minute(stride.walked, stride.minutes)
+  }
+
   progress = @advance(world)
   @vigor = if progress is :rested {
     legs.after_resting(@vigor)
@@ -94,6 +143,14 @@ pub fn Kingdom.pass_minute(edit self, world: Planet) -> Progress {
   }
 
   progress
+}
+
+// However it's rounded, each minute of a stride covers about the same share of a column.
+proof fn share_of_a_minute(walked: Int, minutes: Int) {
+  require 0 <= walked < minutes and 11 <= minutes <= 42
+
+  spec share = 450 * (walked + 1) / minutes - 450 * walked / minutes
+  claim 0 < share <= 45 and (minutes < 33 or share < 15) and (minutes > 22 or share >= 20)
 }
 
 fn Kingdom.advance(edit self, world: Planet) -> Progress {

@@ -88,3 +88,21 @@ test "marching slows the legs, and a few hours in camp restore them" {
   kingdom.set_camped(false)
   expect kingdom.finish_step() == 11
 }
+
+// The minutes for a straight step, from the equator to a pole.
+const fresh_minutes = [33, 33, 32, 30, 28, 25, 22, 19, 15, 11]
+const spent_minutes = [39, 39, 38, 36, 33, 30, 26, 22, 17, 12]
+
+test "every step that can be walked takes the time for its latitude, and 3 minutes more to veer" {
+  (vigor, minutes) = each((36 * 60, fresh_minutes), (0, spent_minutes))
+  for at in 0..48 * 19 {
+    cell = Cell { column: at % 48, row: at / 48 }
+    for course in max(cell.row - 1, 0)..=min(cell.row + 1, 18) {
+      to = Cell { column: (cell.column + 1) % 48, row: course }
+      if not world.is_open(cell) or not world.is_open(to) { continue }
+      var kingdom = Kingdom { cell, course, vigor }
+      veer = if course == cell.row { 0 } else { 3 }
+      expect kingdom.finish_step() == minutes[(course - 9).abs()] + veer and kingdom.cell == to
+    }
+  }
+}

@@ -19,9 +19,17 @@ const spent_speed = 700
 // A step that changes rows takes this many minutes more.
 const veer_minutes = 3
 
+// Every step is held to these limits, however fresh or spent the legs. Dawn crosses a cell in 30.
+pub spec fn is_fair_time(from: Row, to: Row, minutes: Int) -> Bool {
+  is_tropical = 8 <= from <= 10 or 8 <= to <= 10
+  is_polar = (from <= 1 or from >= 17) and (to <= 1 or to >= 17)
+  11 <= minutes <= 42 and (not is_tropical or minutes >= 33) and (not is_polar or minutes <= 22)
+}
+
 // Returns the minutes that it takes to step onto row `to`.
 pub fn step_minutes(from: Row, to: Row, vigor: Vigor) -> Int {
   claim result >= 1
+  claim if -1 <= to - from <= 1 { is_fair_time(from, to, result) }
 
   // Dawn outruns even fresh legs at the equator.
   claim if to == equator { result > column_width / dawn_speed }

@@ -79,6 +79,13 @@ pub fn Reign.pass_minute(edit self) {
     other == @realm.cell or @crops.reaped_at.get(other) == (old @crops).reaped_at.get(other)
   }
 
+  // Dawn outruns the kingdom near the equator, and the kingdom outruns it near the poles.
+  claim if old @stores == 0 or (old self).is_resting() {
+    @realm.place() == (old @realm).place()
+  } else {
+    kingdom.is_fair_march((old @realm).place(), @realm.place())
+  }
+
   claim @world == old @world
   claim @realm.cell == old @realm.cell or kingdom.is_one_step_west(old @realm.cell, @realm.cell)
 

@@ -101,3 +101,16 @@ test "the chronicle accounts for every step, sack and minute" (orders: List<Orde
   expect entries.sum(entry => entry.frost_minutes) == frost
   expect entries.sum(entry => entry.heat_minutes) == heat
 }
+
+test "the sun gains on the freshest legs with each step along the equator" {
+  for column in 0..48 {
+    cell = Cell { column, row: 9 }
+    if not first_planet.is_open(cell) or first_planet.step(cell, :west) is none { continue }
+
+    // It sets out at sunrise, and takes 3 minutes longer than the dawn.
+    var game = reign_at(cell, 30 * column)
+    expect game.sun_height() == 0
+    while game.realm.cell == cell { game.pass_minute() }
+    expect 43 <= game.sun_height() <= 45
+  }
+}
