@@ -27,6 +27,18 @@ pub spec fn Kingdom.is_on_open_ground(self, world: Planet) -> Bool {
   world.is_open(@cell) and if @stride is some(stride) { world.is_open(stride.to) }
 }
 
+// Says whether there's open ground in this row, one column west of a cell.
+pub spec fn is_open_ahead(world: Planet, from: Cell, row: Int) -> Bool {
+  0 <= row < 19 and world.is_open(Cell { column: (from.column + 1) % 48, row })
+}
+
+// Returns the row that a step from a cell should lead to, or none if the way is barred.
+pub spec fn row_steered_to(world: Planet, from: Cell, course: Row) -> Int? {
+  nearer = from.row + (course - from.row).sign()
+  if is_open_ahead(world, from, nearer) { return nearer }
+  if is_open_ahead(world, from, from.row) { from.row } else { none }
+}
+
 // Says how far a minute's march may take a kingdom, in arcminutes of longitude. Dawn does 15.
 pub spec fn is_fair_march(from: Place, to: Place) -> Bool {
   westward = (to.west - from.west).floor_mod(360 * 60)
@@ -84,6 +96,8 @@ fn next_cell(world: Planet, from: Cell, course: Row) -> Cell? {
 }
 
 pub fn Kingdom.is_barred(self, world: Planet) -> Bool {
+  claim result == (@stride is none and row_steered_to(world, @cell, @course) is none)
+
   @stride is none and next_cell(world, @cell, @course) is none
 }
 
@@ -113,9 +127,15 @@ pub fn Kingdom.pass_minute(edit self, world: Planet) -> Progress {
     is_fair_march((old self).place(), @place())
   }
 
-  // A step takes exactly the time that was set for the legs as they were when it began.
+  // Only the player changes the orders, except that a barred kingdom drops its course.
+  claim @is_camped == old @is_camped
+  claim @course == if result is :rested and not @is_camped { @cell.row } else { old @course }
+
+  // A step goes where it's steered, and takes exactly the time that was set when it began.
   claim if old @stride is none and result is not :rested {
     @stride is some(stride)
+      and row_steered_to(world, @cell, @course) is some(row)
+      and stride.to.row == row
       and stride.walked == 1
       and stride.minutes == legs.step_minutes(@cell.row, stride.to.row, old @vigor)
   }

@@ -19,6 +19,12 @@ pub type Planet { land: Land }
   claim is_open_in(@land, start)
   // Nobody can walk into a place that has no way on.
   claim has_no_dead_end(@land)
+  // There's always a short lap to be had, around either pole.
+  claim has_icy_poles(@land)
+
+spec fn has_icy_poles(land: Land) -> Bool {
+  every column in 0..48 { land[0][column] is :ice and land[18][column] is :ice }
+}
 
 spec fn has_no_dead_end(land: Land) -> Bool {
   every column in 0..columns {

@@ -44,6 +44,20 @@ pub fn Reign.obey(edit self, order: Order) {
   claim @stores == old @stores and @time == old @time and identical(@crops, old @crops)
   claim @realm.cell == old @realm.cell and @realm.stride == old @realm.stride
   claim @record.entries == old @record.entries
+  claim @world == old @world and @realm.vigor == old @realm.vigor
+
+  claim if @stores == 0 {
+    identical(self, old self)
+  } else {
+    rows_south = match order {
+      :steer(:north) => -1
+      :steer(:south) => 1
+      :camp | :march => 0
+    }
+
+    @realm.course == (old @realm.course + rows_south).clamp(0, 18)
+      and @realm.is_camped == (order is :camp)
+  }
 
   if @is_over() { return }
   match order {
