@@ -13,6 +13,7 @@
 
 ## Other rules
 - The map runs from 72°N to 72°S in 19 rows, and around in 48 columns. Its top and bottom rows are open ice with no fields, and the kingdom can't go beyond them.
+- On every planet, the equator and both poles can be reached from any open ground, though it may take several laps.
 - Every step goes west, northwest or southwest, and may pass diagonally between two obstacles. A change of course takes effect when the present step ends, but a camp stops the kingdom at once.
 - If the kingdom can't veer toward its course, it goes straight on. If that's barred too, it stands, drops its course and counts as resting. Steering breaks camp.
 - A reign starts at sunrise on the spring equinox, at 32°N on the seam, with 60 sacks. The axis tilts by 24°.

@@ -84,7 +84,8 @@ fn find_dead_end(land: Land) -> Cell? {
   none
 }
 
-// Filling in pockets can wall off the tropics or the start, and such a planet is drawn again.
+// Filling in pockets can wall off the tropics, a pole or the start, and such a planet is drawn
+// again.
 fn is_worth_playing(land: Land) -> Bool {
   for column in 0..columns {
     if column < clear_start and not is_open_in(land, Cell { column, row: start.row }) {
@@ -95,7 +96,30 @@ fn is_worth_playing(land: Land) -> Bool {
     if tropics.count(row => row[column] is :plain | :field) < 2 { return false }
   }
 
-  true
+  // The way from one pole to the other crosses the equator.
+  all_ground_leads_to(land, 0) and all_ground_leads_to(land, rows - 1)
+}
+
+// Says whether a kingdom can walk to a pole from anywhere, in as many laps as it takes.
+fn all_ground_leads_to(land: Land, pole: Row) -> Bool {
+  var leads = [[false; columns]; rows]
+  leads[pole] = [true; columns]
+  loop {
+    var has_spread = false, is_any_left = false
+    for column in reverse 0..columns {
+      for row in 0..rows {
+        cell = Cell { column, row }
+        if leads[row][column] or not is_open_in(land, cell) { continue }
+        leads[row][column] = Heading.all.any(heading => {
+          cell.step(heading) is some(to) and leads[to.row][to.column]
+        })
+
+        if leads[row][column] { has_spread = true } else { is_any_left = true }
+      }
+    }
+
+    if not has_spread { return not is_any_left }
+  }
 }
 
 fn draft_land(edit rng: random.Rng) -> Land {
