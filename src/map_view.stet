@@ -43,6 +43,13 @@ fn sunlight(height: Height) -> Rgb {
 type Look = plain | ice | mountain | sea | crop(Sacks) | stubble
 
 fn look_of(game: Reign, cell: Cell) -> Look {
+  // A field looks like just what it would yield now.
+  claim (result is :crop(_) | :stubble) == (game.world.terrain(cell) is :field)
+  claim if result is :crop(sacks) { sacks == game.stock_at(cell, game.time) and sacks > 0 }
+  claim if result is :stubble { game.stock_at(cell, game.time) == 0 }
+
+  claim (result is :mountain | :sea) == not game.world.is_open(cell)
+
   match game.world.terrain(cell) {
     :plain => :plain
     :ice => :ice

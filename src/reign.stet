@@ -127,7 +127,11 @@ pub fn Reign.pass_minute(edit self) {
 // A whole stock is due for stepping onto a field that has been left alone for 24 hours.
 spec fn harvest_due(before: Reign, after: Reign) -> Int {
   cell = after.realm.cell
-  if cell == before.realm.cell or before.world.terrain(cell) is not :field { return 0 }
-  if before.crops.reaped_at.get(cell) is some(reaped) and after.time < reaped + 24 * 60 { return 0 }
+  if cell == before.realm.cell { 0 } else { before.stock_at(cell, after.time) }
+}
+
+pub spec fn Reign.stock_at(self, cell: Cell, time: Minute) -> Int {
+  if @world.terrain(cell) is not :field { return 0 }
+  if @crops.reaped_at.get(cell) is some(reaped) and time < reaped + 24 * 60 { return 0 }
   fields.full_stock(cell.row)
 }

@@ -1,6 +1,9 @@
-const first_planet = Planet.new(1)
+pub const first_planet = Planet.new(1)
 
-fn reign_at(cell: Cell, time: Minute, stores: Size = 1_000_000) -> Reign {
+// The tests of the screens use this too, to reach any place and season.
+pub fn reign_at(cell: Cell, time: Minute, stores: Size = 1_000_000) -> Reign {
+  require first_planet.is_open(cell)
+
   var record = Chronicle.new(Cell { ..cell, column: 0 })
   for column in 1..=cell.column { record.note_arrival(Cell { ..cell, column }, 0) }
   Reign { ..Reign.new(first_planet), realm: Kingdom.new(cell), record, time, stores }
