@@ -46,7 +46,12 @@ pub fn Chronicle.note_arrival(edit self, cell: Cell, harvest: Sacks) {
 pub fn Chronicle.finished_laps(self) -> Size { (@entries.size - 1) / columns }
 
 // This counts the lap that's under way.
-pub fn Chronicle.lap_count(self) -> Size { @finished_laps() + 1 }
+pub fn Chronicle.lap_count(self) -> Size {
+  // No entry is left out of the laps, and no lap is empty.
+  claim 48 * (result - 1) < @entries.size <= 48 * result
+
+  @finished_laps() + 1
+}
 
 // Laps are counted from 0.
 pub fn Chronicle.lap(self, number: Size) -> [Entry] {

@@ -1,5 +1,5 @@
 // One game: a kingdom on a planet, a minute at a time. It knows nothing of the screen.
-import ./chronicle { Chronicle }
+import ./chronicle { Chronicle, Entry }
 import ./fields { Fields, Sacks }
 import ./globe { Cell }
 import ./kingdom { Kingdom, Side }
@@ -26,6 +26,9 @@ pub type Reign {
 pub type Order = steer(Side) | camp | march
 
 pub fn Reign.new(take world: Planet) -> Reign {
+  claim result.time == 0 and result.stores == 60 * 1000 and result.crops.reaped_at.is_empty()
+  claim result.record.entries == [Entry { cell: Cell { column: 0, row: 5 } }]
+
   Reign {
     world,
     realm: Kingdom.new(planet.start),
@@ -108,6 +111,20 @@ pub fn Reign.pass_minute(edit self) {
     == old @record.entries.size + if @realm.cell == old @realm.cell { 0 } else { 1 }
   claim every at, entry in old @record.entries { @record.entries[at].cell == entry.cell }
 
+  // The minute is written down once, as it was spent, against the cell that it began from.
+  claim every at, entry in old @record.entries {
+    if old @stores > 0 and at == old @record.entries.size - 1 {
+      sun = sky.sun_height(@realm.place(), @time)
+      has_one_more_minute(entry, @record.entries[at], (old self).is_resting(), sun)
+    } else {
+      @record.entries[at] == entry
+    }
+  }
+
+  claim if @realm.cell != old @realm.cell {
+    @record.latest() == Entry { cell: @realm.cell, harvest: harvest_due(old self, self) }
+  }
+
   if @is_over() { return }
   @time += 1
   progress = @realm.pass_minute(@world)
@@ -122,6 +139,14 @@ pub fn Reign.pass_minute(edit self) {
 
   cost = upkeep.appetite(@time, progress is :rested) + upkeep.harm(height)
   @stores = max(@stores + harvest * loaves_per_sack - cost, 0)
+}
+
+spec fn has_one_more_minute(before: Entry, after: Entry, is_resting: Bool, sun: Height) -> Bool {
+  after.harvest == before.harvest
+    and after.minutes == before.minutes + 1
+    and after.rest_minutes == before.rest_minutes + (if is_resting { 1 } else { 0 })
+    and after.frost_minutes == before.frost_minutes + (if sun < -10 * 60 { 1 } else { 0 })
+    and after.heat_minutes == before.heat_minutes + (if sun > 28 * 60 { 1 } else { 0 })
 }
 
 // A whole stock is due for stepping onto a field that has been left alone for 24 hours.
