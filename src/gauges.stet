@@ -2,6 +2,7 @@
 import extra/term_ui as ui
 import extra/tui { Color, Run, Style }
 import ./globe
+import ./kingdom
 import ./legs
 import ./reign { Reign }
 import ./sky { Climate, Place, degree }
@@ -16,6 +17,8 @@ const days_in_full_bar = 4
 // The sun's gauge has a mark for every two degrees, and goes this far beyond the safe strip.
 const degrees_per_mark = 2 * degree
 const gauge_margin = 12 * degree
+const lowest_mark = sky.frost_line - gauge_margin
+const marks = (sky.heat_line + gauge_margin - lowest_mark) / degrees_per_mark
 
 // A warning comes this close to the edge of the strip.
 const warning_margin = 5 * degree
@@ -64,13 +67,11 @@ pub fn stores_and_legs(game: Reign) {
 // Night is on the left and noon on the right, as they are on the map around the dawn.
 pub fn sun(game: Reign) {
   height = game.sun_height()
-  lowest = sky.frost_line - gauge_margin
-  marks = (sky.heat_line + gauge_margin - lowest) / degrees_per_mark
-  needle = ((height - lowest) / degrees_per_mark).clamp(0, marks - 1)
+  needle = needle_mark(height)
 
   var runs: List<Run> = [run("Sun    "), run("frost ", Style { color: climate_color(:frost) })]
   for mark in 0..marks {
-    climate = sky.climate(lowest + mark * degrees_per_mark + degrees_per_mark / 2)
+    climate = mark_climate(mark)
     runs.push(
       if mark == needle {
         run("●", Style { bold: true })
@@ -85,6 +86,18 @@ pub fn sun(game: Reign) {
   runs.push(run(" heat", Style { color: climate_color(:heat) }))
   runs.push(run("  {degrees.abs()}° {side} the horizon"))
   ui.styled_text(runs, wraps: false)
+}
+
+fn mark_climate(mark: Int) -> Climate {
+  sky.climate(lowest_mark + mark * degrees_per_mark + degrees_per_mark / 2)
+}
+
+fn needle_mark(height: sky.Height) -> Int {
+  claim 0 <= result < marks and mark_climate(result) == sky.climate(height)
+
+  // The heat line itself is mild, so it belongs to the mark on its left.
+  shown = if height == sky.heat_line { height - 1 } else { height }
+  ((shown - lowest_mark) / degrees_per_mark).clamp(0, marks - 1)
 }
 
 // Says the most pressing thing.
@@ -121,6 +134,14 @@ fn is_frost_ahead(game: Reign) -> Bool {
 }
 
 fn open_sides(game: Reign) -> Str {
+  proved require game.realm.is_barred(game.world)
+
+  // It names each side that's open, and none that's closed.
+  spec cell = game.realm.cell
+  claim (result != "south") == kingdom.is_open_ahead(game.world, cell, cell.row - 1)
+  claim (result != "north") == kingdom.is_open_ahead(game.world, cell, cell.row + 1)
+  claim result == "north" or result == "south" or result == "north or south"
+
   if game.world.step(game.realm.cell, :northwest) is none { return "south" }
   if game.world.step(game.realm.cell, :southwest) is none { "north" } else { "north or south" }
 }

@@ -1,0 +1,131 @@
+import ./globe { Cell, Column, Row }
+import ./kingdom { Side }
+import ./reign { first_planet, reign_at }
+
+type Gauge = calendar | stores_and_legs | sun | herald
+type Stores = Int where 1 <= it <= 1_000_000
+
+// Returns the gauge's text, with one space between its words.
+fn line_of(gauge: Gauge, game: Reign) -> Text {
+  var session = ui.Session.new((80, 1))
+  frame = session.render((edit provider) => with ui.View = edit provider {
+    match gauge {
+      :calendar => calendar(game)
+      :stores_and_legs => stores_and_legs(game)
+      :sun => sun(game)
+      :herald => herald(game)
+    }
+  })
+
+  frame.text().words().list().join(" ")
+}
+
+// Returns a kingdom that's partway through a step, unless its way is barred.
+fn under_way(column: Column, row: Row, time: u16) -> Reign {
+  cell = Cell { column, row }
+  var game =
+    reign_at(if first_planet.is_open(cell) { cell } else { Cell { column, row: 0 } }, Int(time))
+  for _ in 0..7 { game.pass_minute() }
+  game
+}
+
+fn gets_moving(barred: Reign, side: Side) -> Bool {
+  var game = barred
+  game.obey(:steer(side))
+  game.pass_minute()
+  game.realm.place() != barred.realm.place()
+}
+
+test "a barred kingdom is told just the sides that get it moving" {
+  var advice = Set<Text>()
+  for at in 0..48 * 19 {
+    cell = Cell { column: at % 48, row: at / 48 }
+    if not first_planet.is_open(cell) or first_planet.step(cell, :west) is not none { continue }
+    game = reign_at(cell, 0)
+    sides = Side.all.filter(side => gets_moving(game, side)).map(side => side.name).join(" or ")
+    expect line_of(:herald, game) == "The way is barred! Steer {sides}."
+    advice.add(sides)
+  }
+
+  expect advice == Set.of(["north", "south", "north or south"])
+}
+
+test "the herald cries frost or heat just when the stores are spoiling, and says how fast" (
+  column: Column,
+  row: Row,
+  time: u16,
+) {
+  var game = under_way(column, row, time)
+  stores = game.stores
+  game.pass_minute()
+  if game.realm.is_barred(game.world) { return }
+  spoiled = stores - game.stores - (30 + 4 * (game.time / 1440))
+  line = line_of(:herald, game)
+  if spoiled == 0 {
+    expect not line.contains("Freezing") and not line.contains("Scorching")
+  } else {
+    cry = if game.sun_height() < 0 { "Freezing" } else { "Scorching" }
+    expect line.starts_with("{cry}! Losing {(spoiled * 60).ceil_div(1000)} sacks an hour.")
+  }
+}
+
+test "the herald's advice suits the time of day" {
+  (hour, advice) = each(
+    (2, "The day is close behind."),
+    (5, "Hurry west, which is quicker near a pole."),
+    (7, "The dawn is lost, but dusk is coming."),
+    (11, "At this latitude the legs outrun the sun."),
+    (17, "The sun has set, and lies to the west."),
+    (19, "Camp for the dawn, or leave the pole."),
+  )
+  expect line_of(:herald, reign_at(Cell { column: 0, row: 5 }, hour * 60)).ends_with(advice)
+}
+
+test "the herald says whether the legs or the sun will win the next step" {
+  row = each(0..19)
+  column = List.filled_by(48, column => column).first_where(column => {
+    cell = Cell { column, row }
+    first_planet.is_open(cell) and first_planet.step(cell, :west) is not none
+  }) else panic("no step can be walked along this row")
+
+  var game = reign_at(Cell { column, row }, 30 * column)
+  said = calm_news(game)
+  while game.realm.cell.column == column { game.pass_minute() }
+  race = ["legs outrun the sun", "legs keep pace with the sun", "sun outruns the legs"]
+  expect said == "At this latitude the {race[(game.time - 30 * column - 30).sign() + 1]}."
+}
+
+test "the sun's gauge shows the height where the kingdom is" (column: Column, row: Row, time: u16) {
+  game = under_way(column, row, time)
+  height = sky.sun_height(game.realm.place(), game.time)
+  line = line_of(:sun, game)
+  degrees = (height + 30).floor_div(60)
+  expect line.ends_with(
+    " {degrees.abs()}° {if degrees < 0 { "below" } else { "above" }} the horizon"
+  )
+
+  // The strip has 19 marks, so one is missing just when the needle is on it.
+  expect line.count("─") == if -600 <= height <= 1680 { 18 } else { 19 }
+  expect line.contains("frost ░░░░░░") == (height >= -600)
+}
+
+test "the calendar shows the day, the season, the lap and the place" {
+  var game = reign_at(Cell { column: 47, row: 18 }, 5 * 1440 - 6)
+  expect line_of(:calendar, game) == "Day 5 · autumn in the north · lap 1 72°S 353°W"
+  for _ in 0..16 { game.pass_minute() }
+  expect line_of(:calendar, game) == "Day 6 · winter in the north · lap 2 72°S 3°W"
+}
+
+test "the stores never look empty while the reign lasts" (stores: Stores) {
+  line = line_of(:stores_and_legs, reign_at(Cell { column: 0, row: 5 }, 0, stores))
+  expect line.starts_with("Stores ■")
+    and line.contains(" {((stores + 999) / 1000).with_commas()} sack")
+}
+
+test "the gauges follow the stores, the appetite and the legs" {
+  var game = reign_at(Cell { column: 0, row: 0 }, 0, stores: 130_000)
+  for _ in 0..18 * 60 { game.pass_minute() }
+  game.obey(:camp)
+  expect line_of(:stores_and_legs, game)
+    == "Stores ■■■■■■■■■······· 89 sacks, eating 21 a day Legs ■■■■■■······"
+}
