@@ -31,6 +31,13 @@ pub fn App.is_running(self) -> Bool { @page is :map and not @is_paused and not @
 pub fn App.open_chronicle(edit self) { @page = :chronicle(@game.record.lap_count() - 1) }
 
 pub fn App.pass_minutes(edit self, minutes: Size) {
+  // The player is taken from the map when the stores give out, and not before.
+  claim if @game.stores == 0 {
+    @page is :chronicle(_)
+  } else {
+    @page == old @page and @game.time == old @game.time + minutes
+  }
+
   for _ in 0..minutes { @game.pass_minute() }
   if @game.is_over() { @open_chronicle() }
 }

@@ -64,3 +64,10 @@ pub fn sun_height(place: Place, time: Minute) -> Height {
 pub fn climate(height: Height) -> Climate {
   if height < frost_line { :frost } else if height > heat_line { :heat } else { :mild }
 }
+
+// The sun is the same on each side of the seam, however many times the planet has been circled.
+pub proof fn seam_is_ignored(a: Place, b: Place, time: Minute) {
+  require a.north == b.north and (a.west - b.west) % (360 * 60) == 0
+
+  claim sun_height(a, time) == sun_height(b, time)
+}
