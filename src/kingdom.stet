@@ -39,6 +39,10 @@ pub spec fn row_steered_to(world: Planet, from: Cell, course: Row) -> Int? {
   if is_open_ahead(world, from, from.row) { from.row } else { none }
 }
 
+spec fn is_steered(world: Planet, from: Cell, course: Row, to: Cell) -> Bool {
+  is_one_step_west(from, to) and row_steered_to(world, from, course) is some(row) and to.row == row
+}
+
 // Says how far a minute's march may take a kingdom, in arcminutes of longitude. Dawn does 15.
 pub spec fn is_fair_march(from: Place, to: Place) -> Bool {
   westward = (to.west - from.west).floor_mod(360 * 60)
@@ -103,6 +107,16 @@ pub fn Kingdom.is_barred(self, world: Planet) -> Bool {
 
 // Returns the cells that the present course leads through, up to `count` of them.
 pub fn Kingdom.way_ahead(self, world: Planet, count: Size) -> List<Cell> {
+  // It starts with the step that's under way, and follows the rule that the walk follows.
+  claim if @stride is some(stride) { result.first() == stride.to }
+  claim every at, cell in result {
+    (at == 0 and @stride is not none)
+      or is_steered(world, if at == 0 { @cell } else { result[at - 1] }, @course, cell)
+  }
+
+  // It's only cut short where the kingdom will be barred.
+  claim result.size >= count or row_steered_to(world, result.last() else @cell, @course) is none
+
   var way = List<Cell>()
   if @stride is some(stride) { way.push(stride.to) }
   while way.size < count {
@@ -134,8 +148,7 @@ pub fn Kingdom.pass_minute(edit self, world: Planet) -> Progress {
   // A step goes where it's steered, and takes exactly the time that was set when it began.
   claim if old @stride is none and result is not :rested {
     @stride is some(stride)
-      and row_steered_to(world, @cell, @course) is some(row)
-      and stride.to.row == row
+      and is_steered(world, @cell, @course, stride.to)
       and stride.walked == 1
       and stride.minutes == legs.step_minutes(@cell.row, stride.to.row, old @vigor)
   }

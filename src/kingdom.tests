@@ -66,6 +66,18 @@ test "the kingdom takes the way that it shows" (turns: List<Side>) {
   }
 }
 
+test "a course that's changed during a step is shown and taken from the end of that step" {
+  var kingdom = Kingdom.new(Cell { column: 46, row: 0 })
+  _ = kingdom.pass_minute(world)
+  kingdom.steer(:south)
+  way = kingdom.way_ahead(world, 3)
+  expect way.map(cell => (cell.column, cell.row)) == [(47, 0), (0, 1), (1, 1)]
+  for cell in way {
+    _ = kingdom.finish_step()
+    expect kingdom.cell == cell
+  }
+}
+
 test "a barred kingdom drops its course, so that one key turns it" {
   cells = List.filled_by(48 * 19, at => Cell { column: at % 48, row: at / 48 })
   corner = cells.first_where(cell => {

@@ -70,6 +70,9 @@ fn check_map(game: Reign, size: (Int, Int)) {
   (kingdom_x, kingdom_y) = picture.find('♜')
   top_row = 9 - nearest(here.north, 480) - kingdom_y
 
+  // The player sees at least as far ahead as behind.
+  expect size.0 / 2 <= kingdom_x < size.0 - 2
+
   // No line is left blank while a row is hidden.
   expect if size.1 >= 19 { 19 - size.1 <= top_row <= 0 } else { 0 <= top_row <= 19 - size.1 }
 
@@ -94,6 +97,7 @@ fn check_map(game: Reign, size: (Int, Int)) {
         expect drawn.glyph == Char(model_glyphs(game, cell, climate)[half])
       }
 
+      expect drawn.glyph == ' ' or drawn.style.color != drawn.style.background
       if game.world.is_open(cell) { expect climate_of_ground(drawn.style.background) == climate }
     }
   }
@@ -153,7 +157,7 @@ test "the kingdom is blue in the frost, white in the strip and red in the heat" 
     each((0, Color.rgb(255, 255, 255)), (6, Color.rgb(255, 60, 40)), (18, Color.rgb(110, 220, 255)))
   picture = Picture.new(reign.reign_at(Cell { column: 0, row: 5 }, hour * 60), (80, 19))
   (x, y) = picture.find('♜')
-  expect picture.lines[y][x].style.color == color
+  expect picture.lines[y][x].style.color == color and picture.lines[y][x].style.reverse
 }
 
 test "the legs are folded only while the kingdom rests" {

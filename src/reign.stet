@@ -27,6 +27,7 @@ pub type Order = steer(Side) | camp | march
 
 pub fn Reign.new(take world: Planet) -> Reign {
   claim result.time == 0 and result.stores == 60 * 1000 and result.crops.reaped_at.is_empty()
+  claim result.realm.vigor == 36 * 60 and result.realm.course == 5 and not result.realm.is_camped
   claim result.record.entries == [Entry { cell: Cell { column: 0, row: 5 } }]
 
   Reign {
