@@ -20,6 +20,32 @@ test "q quits, and the terminal is put back" {
   expect Stdout.out.contains("Reigned for 0 hours: 0 laps walked, ")
 }
 
+test "it plays the planet that's asked for, and names it on quitting" {
+  run_as_written()
+  number = each("42", "-3", "9223372036854775807")
+  Env.arguments = [number]
+  Stdin.after(1s, "\r")
+  Stdin.after(2s, "qy")
+  expect main() == 0 and Stdout.out.contains("Planet {number}. Reigned for")
+}
+
+test "it draws in color only on a terminal that has enough colors" {
+  run_as_written()
+  (name, forbids, is_colored) =
+    each(("xterm-256color", false, true), ("xterm-256color", true, false), ("xterm", false, false))
+  Env.vars["TERM"] = name
+  if forbids { Env.vars["NO_COLOR"] = "1" }
+  Stdin.after(1s, "q")
+  expect main() == 0 and has_background_color(Stdout.out) == is_colored
+}
+
+fn has_background_color(output: [u8]) -> Bool {
+  output.split('\x1b').any(escape => {
+    (codes, rest) = escape.trim_chars("[").cut('m')
+    rest is not none and codes.split(';').any(code => code.to_int() is some(40..=48 | 100..=107))
+  })
+}
+
 test "Ctrl-C isn't a success" {
   run_as_written()
   Stdin.after(1s, "\x03")

@@ -1,8 +1,13 @@
 // A Session runs the view with no terminal.
 import extra/tui { Frame }
+import ./globe { Cell }
+import ./planet { Planet }
+import ./reign { reign_at }
 
 const up = "\x1b[A"
 const down = "\x1b[B"
+const right = "\x1b[C"
+const left = "\x1b[D"
 
 type Player { state: App, session: ui.Session }
 
@@ -51,14 +56,33 @@ test "the arrows, WASD and vi's keys steer" {
   expect player.state.game.realm.course == 4
 }
 
-test "Space makes camp and breaks it" {
+test "Space makes camp and breaks it, and so do the keys for east and west" {
+  (camp, march) = each((" ", " "), (right, left), ("d", "a"), ("l", "h"))
   var player = Player.new()
-  player.press(" ")
+  player.press(camp)
   player.wait(3)
-  expect player.state.game.realm.place().west == 0
-  player.press(" ")
+  expect player.state.game.realm.place().west == 0 and player.screen().contains("Space march")
+  player.press(march)
   player.wait(3)
-  expect player.state.game.realm.place().west > 0
+  expect player.state.game.realm.place().west > 0 and player.screen().contains("Space camp")
+}
+
+test "a course can be set while paused" {
+  var player = Player.new()
+  for key in ["p", up] { player.press(key) }
+  expect player.state.game.realm.course == 4
+}
+
+test "the clock runs at the same rate on any day" {
+  start = each(0, 9 * 1440)
+  var player = Player.new()
+  player.state.game = reign_at(Cell { column: 0, row: 0 }, start)
+  for _ in 0..10 {
+    player.session.advance(60ms)
+    _ = player.frame()
+  }
+
+  expect player.state.game.time == start + 20
 }
 
 test "the kingdom and its way ahead are drawn, even on a short screen" {
@@ -164,6 +188,7 @@ test "after a reign, r begins another on the same planet and n on a new one" {
   player.press(key)
   expect player.state.game.time == 0 and player.screen().contains("Paused.")
   expect (player.state.game.world == App.new(1).game.world) == (key == "r")
+  expect player.state.game.world == Planet.new(player.state.planet_number)
 }
 
 test "q quits at once when the reign is over" {
@@ -203,4 +228,50 @@ test "the herald warns of the night before the frost bites" {
   expect player.screen().contains("The night is just ahead.")
   while player.state.game.sun_height() >= -10 * 60 { player.skip(1) }
   expect player.screen().contains("Freezing! Losing 2 sacks an hour. Camp for the dawn")
+}
+
+test "a reign with one loaf left isn't treated as over" {
+  var player = Player.new()
+  player.state.game = reign_at(Cell { column: 0, row: 5 }, 100, stores: 1)
+  for key in ["c", "r", "n"] { player.press(key) }
+  expect player.state.game.time == 100 and not player.screen().contains("given out")
+  for key in ["q", "n", "c"] { player.press(key) }
+  expect player.state.is_running() and not player.session.has_quit()
+  player.wait(1)
+  expect player.screen().contains("the stores have given out")
+}
+
+test "only y gives up a reign, from any page" {
+  var player = Player.new()
+  player.wait(1)
+  player.press(each("p", "c", "?"))
+  for key in ["q", "q", "\r", " "] { player.press(key) }
+  expect player.screen().contains("Give up the throne?") and not player.session.has_quit()
+  player.press("y")
+  expect player.session.has_quit()
+}
+
+test "the chronicle opens at the last lap, and each can be chosen, even if the list must scroll" {
+  var player = Player.new()
+  player.state.game = reign_at(Cell { column: 0, row: 0 }, 0, stores: 100_000_000)
+  while player.state.game.record.finished_laps() < 24 { player.skip(1) }
+  player.press("c")
+  for lap in reverse 1..=25 {
+    screen = player.screen()
+    lines = screen.lines()
+    expect lines[22].starts_with("Lap {lap} began") and lines[22].ends_with(".")
+    expect lines[3..21].any(line => line.contains(" {lap}  "))
+    player.press(up)
+  }
+}
+
+test "a screen of 24 rows or more has room for the whole map, with the gauges and the keys" {
+  (rows, map_lines) = each((24, 19), (25, 20), (26, 19))
+  var player = Player.new((80, rows))
+  screen = player.screen()
+  lines = screen.lines()
+  top = lines.find_where(line => line.starts_with("Day 1")) else panic("there's no calendar")
+  expect lines[top + 1].starts_with("Stores") and lines[top + 2 + 5].contains("♜")
+  below = lines[top + 2 + map_lines..]
+  expect below[0].starts_with("Sun") and below[2].ends_with("q quit")
 }
