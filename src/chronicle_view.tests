@@ -90,6 +90,7 @@ fn Diary.check_page(self, lap: Size, is_wide: Bool) {
   frame = session.render((edit provider) => with ui.View = edit provider { _ = show(@game, lap) })
   screen = frame.text()
   lines = screen.lines()
+  expect lines[19].starts_with("─ mild  < frost  ! heat  * harvest  o rest  ♜ the kingdom")
   expect lines[20] == @story(lap)
 
   map_width = if is_wide { 96 } else { 48 }

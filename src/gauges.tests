@@ -82,13 +82,13 @@ test "the herald's advice suits the time of day" {
 }
 
 test "the herald says whether the legs or the sun will win the next step" {
-  row = each(0..19)
+  (row, is_tired) = (each(0..19), each(false, true))
   column = List.filled_by(48, column => column).first_where(column => {
     cell = Cell { column, row }
     first_planet.is_open(cell) and first_planet.step(cell, :west) is not none
   }) else panic("no step can be walked along this row")
 
-  var game = reign_at(Cell { column, row }, 30 * column)
+  var game = reign_at(Cell { column, row }, 30 * column, vigor: if is_tired { 0 } else { 36 * 60 })
   said = calm_news(game)
   while game.realm.cell.column == column { game.pass_minute() }
   race = ["legs outrun the sun", "legs keep pace with the sun", "sun outruns the legs"]
@@ -128,4 +128,30 @@ test "the gauges follow the stores, the appetite and the legs" {
   game.obey(:camp)
   expect line_of(:stores_and_legs, game)
     == "Stores ■■■■■■■■■······· 89 sacks, eating 21 a day Legs ■■■■■■······"
+}
+
+test "the gauge's appetite is what a day's march eats" {
+  game = reign_at(Cell { column: 0, row: 5 }, 10 * 1440)
+  expect line_of(:stores_and_legs, game).contains("eating 100 a day")
+}
+
+test "the herald tells of each harvest by itself" {
+  var game = reign_at(Cell { column: 0, row: 5 }, 0), harvests = 0
+  while not game.is_resting() {
+    stores = game.stores
+    game.pass_minute()
+    if game.stores < stores { continue }
+    harvests += 1
+    expect calm_news(game) == "Reaped 3 sacks."
+  }
+
+  expect harvests > 1
+}
+
+test "the herald gives no warning of a night or a day that isn't coming" {
+  // The evening sun is high but sinking, and the polar midnight's only skims the frost line.
+  (column, row, time, low, high) = each((0, 5, 620, 23, 28), (38, 0, 780, -10, -5))
+  game = reign_at(Cell { column, row }, time)
+  expect low * 60 < game.sun_height() < high * 60
+  expect line_of(:herald, game).starts_with("At this latitude")
 }

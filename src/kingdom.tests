@@ -1,5 +1,7 @@
 const world = Planet.new(1)
 
+pub fn with_vigor(cell: Cell, vigor: Vigor) -> Kingdom { Kingdom { ..Kingdom.new(cell), vigor } }
+
 // Returns the minutes that it took.
 fn Kingdom.finish_step(edit self) -> Int {
   for minutes in 1..100 {

@@ -29,6 +29,15 @@ test "it plays the planet that's asked for, and names it on quitting" {
   expect main() == 0 and Stdout.out.contains("Planet {number}. Reigned for")
 }
 
+test "with no number, it plays a random planet" {
+  run_as_written()
+  Stdin.after(1s, "\r")
+  Stdin.after(2s, "qy")
+  expect main() == 0
+  drawn = try Random.below.calls[0].result
+  expect Stdout.out.contains("Planet {drawn}. Reigned for")
+}
+
 test "it draws in color only on a terminal that has enough colors" {
   run_as_written()
   (name, forbids, is_colored) =

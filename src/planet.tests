@@ -1,3 +1,5 @@
+import ./fields
+
 fn count_of(planet: Planet, terrain: Terrain) -> Int {
   planet.land.sum(row => row.count(each => each == terrain))
 }
@@ -57,5 +59,19 @@ test "the equator and both poles can be reached from anywhere" (seed: Int) {
 // The first draft of 7214 has no way from the start to the equator, and 2881's has none to the
 // south pole. On 3525's, a kingdom that goes to the north pole can never come back to the tropics.
 test "a planet that has a wall all the way around it is drawn again" {
-  expect Planet.new(each(293, 2881, 3525, 7214)).has_no_trap()
+  expect Planet.new(each(293, 1096, 2881, 3525, 7214)).has_no_trap()
+}
+
+test "over 40 planets, a row has more to reap the nearer it is to the equator" {
+  var sacks = [0; rows]
+  for seed in 0..40 {
+    land = Planet.new(seed).land
+    for row in 0..rows {
+      sacks[row] += fields.full_stock(row) * land[row].count(terrain => terrain is :field)
+    }
+  }
+
+  for row in 0..9 {
+    expect sacks[row] < sacks[row + 1] and sacks[18 - row] < sacks[17 - row]
+  }
 }

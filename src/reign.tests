@@ -1,12 +1,19 @@
+import ./legs
+
 pub const first_planet = Planet.new(1)
 
 // The tests of the screens use this too, to reach any place and season.
-pub fn reign_at(cell: Cell, time: Minute, stores: Size = 1_000_000) -> Reign {
+pub fn reign_at(
+  cell: Cell,
+  time: Minute,
+  stores: Size = 1_000_000,
+  vigor: legs.Vigor = legs.full_vigor,
+) -> Reign {
   require first_planet.is_open(cell)
 
   var record = Chronicle.new(Cell { ..cell, column: 0 })
   for column in 1..=cell.column { record.note_arrival(Cell { ..cell, column }, 0) }
-  Reign { ..Reign.new(first_planet), realm: Kingdom.new(cell), record, time, stores }
+  Reign { ..Reign.new(first_planet), realm: kingdom.with_vigor(cell, vigor), record, time, stores }
 }
 
 fn Reign.cost_of_minute(edit self) -> Int {

@@ -51,12 +51,14 @@ test "midsummer brings the midnight sun to one pole, and endless night to the ot
 }
 
 test season {
-  0       => :spring
-  day - 1 => :spring
-  day     => :summer
-  3 * day => :autumn
-  5 * day => :winter
-  7 * day => :spring
+  0        => :spring
+  day - 1  => :spring
+  day      => :summer
+  3 * day  => :autumn
+  5 * day  => :winter
+  7 * day  => :spring
+  9 * day  => :summer
+  13 * day => :winter
 }
 
 test climate {
