@@ -104,6 +104,11 @@ pub fn Reign.pass_minute(edit self) {
     kingdom.is_fair_march((old @realm).place(), @realm.place())
   }
 
+  // Time changes no order, except that a barred kingdom drops its course.
+  claim @realm.is_camped == old @realm.is_camped
+  claim @realm.course == old @realm.course
+    or ((old @realm).is_barred(@world) and @realm.course == @realm.cell.row)
+
   claim @world == old @world
   claim @realm.cell == old @realm.cell or kingdom.is_one_step_west(old @realm.cell, @realm.cell)
 
