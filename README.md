@@ -24,15 +24,27 @@ It's made for a UTF-8 terminal of at least 80 by 24. With fewer than 256 colors,
 - A day takes 43 seconds, and a year has eight days. In summer a pole's noon scorches, and in winter it's frozen for most of the day.
 
 ## What's proved
-- Each minute the stores gain the harvest that's due, and lose only that minute's food and what the sun spoils. Something spoils exactly when the sun, at the kingdom's place and time, is outside the safe strip. The time of day at a longitude is the same on each side of the seam.
-- Stepping on a field yields its whole stock if it hasn't yielded in the last 24 hours, and otherwise nothing. No row's fields are as rich as the equator's.
-- The kingdom never stands on a mountain or a sea, and each step leads one column west. It stops only in camp or when its way is barred, and then one side or the other is open. That last holds because each planet is checked for dead ends as it's made.
-- The time set for a step at the equator is longer than the dawn takes. The time set for a straight lap at 64° or beyond leaves six hours to rest, however tired the legs.
-- Time runs until the stores are empty, and then a minute changes nothing.
-- The chronicle gains each cell that the kingdom reaches, never rewrites its route, and splits into laps at the seam.
+- Each minute the stores gain the harvest that's due, and lose only that minute's food and what the sun spoils. Something spoils exactly when the sun, at the kingdom's place and time, is outside the safe strip. During a step, that place is as far between the two cells as the step has gone. The sun's height is the same on each side of the seam.
+- Stepping on a field yields its whole stock if it hasn't yielded in the last 24 hours, and otherwise nothing. No other row's fields are as rich as the equator's.
+- The kingdom never stands on a mountain or a sea. Each step leads one column west, veers toward the course if it can, and takes the time that was set when it began. The kingdom stops only in camp or when its way is barred, and then one side or the other is open. That last holds because each planet is checked for dead ends as it's made.
+- Less than 16° from the equator, the dawn gains on the kingdom in every minute, however fresh the legs. At 64° or beyond, it marches fast enough for a lap in 18 hours, however tired they are, and the ice at 72° is open all the way around.
+- Time runs until the stores are empty, and then neither a minute nor an order changes anything. The passing of time opens the chronicle then, and not before.
+- The chronicle gains each cell that the kingdom reaches, with the sacks reaped there. It counts each minute once, and as rest, frost or heat just when it was. It never rewrites its route or an earlier step's figures, and splits into laps at the seam with nothing left out.
+- Four choices behind the screens are right: a field's look is what it would yield now, the way ahead follows the rule that the walk does, a barred kingdom is told just the sides that are open, and the sun's needle is on a mark of the true climate.
+
+## Where the proofs stop
+- They take the sun's height as given, since it's worked out in floats. Every height is checked at run time to be within a right angle.
+- They say when something spoils and that the people always eat, but not how much of either, nor the exact stock of a field or minutes of a step.
+- They end before anything is drawn, and start after a key has become an order.
+- They don't show that the drawing of planets ever finds one that passes its checks.
 
 ## What's only tested
-The sun's height itself is compared with a separate model of a tilted globe. Also only tested are the kingdom's position between two cells, that a step takes the time set for it, the chronicle's hours and sacks, the screens and the keys. A robot plays whole reigns to check that harvesting the tropics beats hiding at a pole.
+- The sun's height is compared with a separate model of a tilted globe, the stores with a plain ledger, and the time of every step on one planet with a table.
+- The map is compared, character by character, with the land and the light at each place, in every season and across the seam.
+- The chronicle's page, with its route, marks and figures, is compared with a separate diary of the reign.
+- The gauges, the herald, the keys and the command line are tried on a simulated terminal. One script plays the built program.
+- A planet is checked as it's made for a way from all open ground to both poles. That check is tested against a separate search.
+- The tropics have the most to reap. A robot plays whole reigns to check that harvesting them beats hiding at a pole.
 
 ## The code
 | In src/ | What it has |
