@@ -122,6 +122,19 @@ test "the herald tells of a harvest, and of a barred way" {
   expect player.screen().contains("The way is barred!")
 }
 
+test "one key turns a barred kingdom, even if it camped or paused just as it was barred" {
+  var player = Player.new()
+  player.state.game = reign_at(Cell { column: 31, row: 4 }, 0)
+  player.skip(1)
+  player.press(up.repeat(4))
+  while player.state.game.realm.cell.column == 31 { player.skip(1) }
+  expect player.screen().contains("The way is barred! Steer south.")
+
+  player.press(each("", " ", "p"))
+  player.press(down)
+  expect not player.state.game.is_resting()
+}
+
 // Walks north to the ice, and then around it.
 fn Player.walk_laps(edit self, laps: Int) {
   @press(up.repeat(5))
