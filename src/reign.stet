@@ -22,6 +22,8 @@ pub type Reign {
   claim @realm.is_on_open_ground(@world)
   // The chronicle ends where the kingdom is.
   claim @record.latest().cell == @realm.cell
+  // A barred kingdom has no course left over for the player to undo.
+  claim if @realm.is_barred(@world) { @realm.course == @realm.cell.row }
 
 pub type Order = steer(Side) | camp | march
 
@@ -61,6 +63,12 @@ pub fn Reign.obey(edit self, order: Order) {
 
     @realm.course == (old @realm.course + rows_south).clamp(0, 18)
       and @realm.is_camped == (order is :camp)
+  }
+
+  // One order toward open ground always gets a barred kingdom moving.
+  claim if @stores > 0 and (old @realm).is_barred(@world) and order is :steer(side) {
+    row = @realm.cell.row + if side is :north { -1 } else { 1 }
+    @is_resting() != kingdom.is_open_ahead(@world, @realm.cell, row)
   }
 
   if @is_over() { return }
