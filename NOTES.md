@@ -15,7 +15,7 @@
 - The map runs from 72°N to 72°S in 19 rows, and around in 48 columns. Its top and bottom rows are open ice with no fields, and the kingdom can't go beyond them.
 - On every planet, the equator and both poles can be reached from any open ground, though it may take several laps.
 - Every step goes west, northwest or southwest, and may pass diagonally between two obstacles. A change of course takes effect when the present step ends, but a camp stops the kingdom at once.
-- If the kingdom can't veer toward its course, it goes straight on. If that's barred too, it stands, drops its course and counts as resting. Steering breaks camp.
+- If the kingdom can't veer toward its course, it goes straight on. If that's barred too, it stands and counts as resting. It drops its course at once, even in camp or while paused, so one key toward an open side gets it moving. Steering breaks camp.
 - A reign starts at sunrise on the spring equinox, at 32°N on the seam, with 60 sacks. The axis tilts by 24°.
 - The people eat about 43 sacks on the first day, and about 6 more on each day after. The stores have no limit.
 - Frost or heat spoils about 2 sacks an hour at the edge of the strip, and a quarter of a sack more for each degree beyond it.

@@ -26,7 +26,7 @@ It's made for a UTF-8 terminal of at least 80 by 24. With fewer than 256 colors,
 ## What's proved
 - Each minute the stores gain the harvest that's due, and lose only that minute's food and what the sun spoils. Something spoils exactly when the sun, at the kingdom's place and time, is outside the safe strip. During a step, that place is as far between the two cells as the step has gone. The sun's height is the same on each side of the seam.
 - Stepping on a field yields its whole stock if it hasn't yielded in the last 24 hours, and otherwise nothing. No other row's fields are as rich as the equator's.
-- The kingdom never stands on a mountain or a sea. Each step leads one column west, veers toward the course if it can, and takes the time that was set when it began. The kingdom stops only in camp or when its way is barred, and then one side or the other is open. That last holds because each planet is checked for dead ends as it's made.
+- The kingdom never stands on a mountain or a sea. Each step leads one column west, veers toward the course if it can, and takes the time that was set when it began. The kingdom stops only in camp or when its way is barred, and then one side or the other is open, and one order that way gets it moving. There's an open side because each planet is checked for dead ends as it's made.
 - Less than 16° from the equator, the dawn gains on the kingdom in every minute, however fresh the legs. At 64° or beyond, it marches fast enough for a lap in 18 hours, however tired they are, and the ice at 72° is open all the way around.
 - Time runs until the stores are empty, and then neither a minute nor an order changes anything. The passing of time opens the chronicle then, and not before.
 - The chronicle gains each cell that the kingdom reaches, with the sacks reaped there. It counts each minute once, and as rest, frost or heat just when it was. It never rewrites its route or an earlier step's figures, and splits into laps at the seam with nothing left out.

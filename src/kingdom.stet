@@ -39,6 +39,11 @@ pub spec fn row_steered_to(world: Planet, from: Cell, course: Row) -> Int? {
   if is_open_ahead(world, from, from.row) { from.row } else { none }
 }
 
+// Returns the course that the kingdom should be left with, if the player wants this one.
+pub spec fn Kingdom.course_kept(self, world: Planet, wanted: Row) -> Row {
+  if @stride is none and row_steered_to(world, @cell, wanted) is none { @cell.row } else { wanted }
+}
+
 spec fn is_steered(world: Planet, from: Cell, course: Row, to: Cell) -> Bool {
   is_one_step_west(from, to) and row_steered_to(world, from, course) is some(row) and to.row == row
 }
@@ -77,14 +82,20 @@ pub fn Kingdom.place(self) -> Place {
 }
 
 // Moves the course by a row, unless it's at the edge of the map, and breaks camp.
-pub fn Kingdom.steer(edit self, side: Side) {
+pub fn Kingdom.steer(edit self, world: Planet, side: Side) {
   row = match side {
     :north => @course - 1
     :south => @course + 1
   }
 
   if Row.of(row) is some(course) { @course = course }
+  @drop_barred_course(world)
   @is_camped = false
+}
+
+// Dropping a course as soon as it can't be followed lets a single key turn the other way.
+fn Kingdom.drop_barred_course(edit self, world: Planet) {
+  if @is_barred(world) { @course = @cell.row }
 }
 
 pub type Side = north | south
@@ -143,7 +154,7 @@ pub fn Kingdom.pass_minute(edit self, world: Planet) -> Progress {
 
   // Only the player changes the orders, except that a barred kingdom drops its course.
   claim @is_camped == old @is_camped
-  claim @course == if result is :rested and not @is_camped { @cell.row } else { old @course }
+  claim @course == @course_kept(world, old @course)
 
   // A step goes where it's steered, and takes exactly the time that was set when it began.
   claim if old @stride is none and result is not :rested {
@@ -169,6 +180,7 @@ pub fn Kingdom.pass_minute(edit self, world: Planet) -> Progress {
   }
 
   progress = @advance(world)
+  @drop_barred_course(world)
   @vigor = if progress is :rested {
     legs.after_resting(@vigor)
   } else {
@@ -188,12 +200,7 @@ proof fn share_of_a_minute(walked: Int, minutes: Int) {
 
 fn Kingdom.advance(edit self, world: Planet) -> Progress {
   if @is_camped { return :rested }
-  stride = @stride else @next_stride(world) else {
-    // Dropping a course that can't be followed lets a single key turn the other way.
-    @course = @cell.row
-    return :rested
-  }
-
+  stride = @stride else @next_stride(world) else return :rested
   if stride.walked + 1 < stride.minutes {
     @stride = Stride { ..stride, walked: stride.walked + 1 }
     return :walked

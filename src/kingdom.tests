@@ -47,21 +47,21 @@ test "a camp holds the kingdom where it is, and steering breaks it" {
   place = kingdom.place()
   kingdom.set_camped(true)
   expect kingdom.pass_minute(world) is :rested and kingdom.place() == place
-  kingdom.steer(:north)
+  kingdom.steer(world, :north)
   expect kingdom.pass_minute(world) is :walked
 }
 
 test "the course stops at the edge of the map" {
   var kingdom = Kingdom.new(planet.start)
-  for _ in 0..30 { kingdom.steer(:north) }
+  for _ in 0..30 { kingdom.steer(world, :north) }
   expect kingdom.course == 0
-  for _ in 0..30 { kingdom.steer(:south) }
+  for _ in 0..30 { kingdom.steer(world, :south) }
   expect kingdom.course == 18
 }
 
 test "the kingdom takes the way that it shows" (turns: List<Side>) {
   var kingdom = Kingdom.new(planet.start)
-  for side in turns { kingdom.steer(side) }
+  for side in turns { kingdom.steer(world, side) }
   for cell in kingdom.way_ahead(world, 60) {
     _ = kingdom.finish_step()
     expect kingdom.cell == cell
@@ -71,7 +71,7 @@ test "the kingdom takes the way that it shows" (turns: List<Side>) {
 test "a course that's changed during a step is shown and taken from the end of that step" {
   var kingdom = Kingdom.new(Cell { column: 46, row: 0 })
   _ = kingdom.pass_minute(world)
-  kingdom.steer(:south)
+  kingdom.steer(world, :south)
   way = kingdom.way_ahead(world, 3)
   expect way.map(cell => (cell.column, cell.row)) == [(47, 0), (0, 1), (1, 1)]
   for cell in way {
@@ -88,7 +88,7 @@ test "a barred kingdom drops its course, so that one key turns it" {
 
   var kingdom = Kingdom { cell: corner else panic("this planet has no such corner"), course: 0 }
   expect kingdom.pass_minute(world) is :rested
-  kingdom.steer(:south)
+  kingdom.steer(world, :south)
   expect kingdom.pass_minute(world) is :walked
 }
 

@@ -61,7 +61,7 @@ pub fn Reign.obey(edit self, order: Order) {
       :camp | :march => 0
     }
 
-    @realm.course == (old @realm.course + rows_south).clamp(0, 18)
+    @realm.course == @realm.course_kept(@world, (old @realm.course + rows_south).clamp(0, 18))
       and @realm.is_camped == (order is :camp)
   }
 
@@ -73,7 +73,7 @@ pub fn Reign.obey(edit self, order: Order) {
 
   if @is_over() { return }
   match order {
-    :steer(side) => @realm.steer(side)
+    :steer(side) => @realm.steer(@world, side)
     :camp => @realm.set_camped(true)
     :march => @realm.set_camped(false)
   }
@@ -114,8 +114,7 @@ pub fn Reign.pass_minute(edit self) {
 
   // Time changes no order, except that a barred kingdom drops its course.
   claim @realm.is_camped == old @realm.is_camped
-  claim @realm.course == old @realm.course
-    or ((old @realm).is_barred(@world) and @realm.course == @realm.cell.row)
+  claim @realm.course == @realm.course_kept(@world, old @realm.course)
 
   claim @world == old @world
   claim @realm.cell == old @realm.cell or kingdom.is_one_step_west(old @realm.cell, @realm.cell)
