@@ -168,3 +168,11 @@ test "the legs are folded only while the kingdom rests" {
   (x, y) = picture.find('♜')
   expect (picture.lines[y][x + 1].glyph == '_') == (order is :camp)
 }
+
+test "the way ahead is dotted as far as it's safe" {
+  // At sunrise on the ice, the frost begins between the fourth step and the fifth.
+  picture = Picture.new(reign.reign_at(Cell { column: 0, row: 0 }, 0), (80, 19))
+  (x, y) = picture.find('♜')
+  dots = picture.lines[y][x - 20..x].chunks(2).map(cell => cell.count(half => half.glyph == '.'))
+  expect dots == [0, 0, 0, 0, 0, 0, 1, 1, 1, 1]
+}
