@@ -63,6 +63,15 @@ fn climate_of_ground(color: Color) -> Climate {
   if red < 80 { :frost } else if red < 200 { :mild } else { :heat }
 }
 
+// Whatever else is marked on bare ground, its characters say what its color does.
+fn check_without_color(left: Character, right: Character) {
+  glyphs = [left.glyph, right.glyph]
+  if glyphs.any(glyph => glyph is '♜' | 'Λ' | 'λ' | '_' | '◄') { return }
+  climate = climate_of_ground(left.style.background)
+  if climate != climate_of_ground(right.style.background) { return }
+  expect glyphs.has('.') == (climate is :mild) and glyphs.has(':') == (climate is :heat)
+}
+
 // Compares every character with the land and the sun at the place that it stands for.
 fn check_map(game: Reign, size: (Int, Int)) {
   picture = Picture.new(game, size)
@@ -99,6 +108,9 @@ fn check_map(game: Reign, size: (Int, Int)) {
 
       expect drawn.glyph == ' ' or drawn.style.color != drawn.style.background
       if game.world.is_open(cell) { expect climate_of_ground(drawn.style.background) == climate }
+      if half == 1 and x > 0 and game.world.terrain(cell) is :plain | :ice {
+        check_without_color(line[x - 1], drawn)
+      }
     }
   }
 }
