@@ -61,6 +61,7 @@ fn look_of(game: Reign, cell: Cell) -> Look {
 }
 
 // Open ground shows its climate, so that the strip can be seen on a terminal without color.
+// The dot is on the right, since the mark for the way ahead covers the left character.
 // These are ASCII, since they are sliced by the byte.
 table glyph(look: Look, climate: Climate) -> Str {
   :mountain    | _      => `/\`
@@ -70,7 +71,7 @@ table glyph(look: Look, climate: Climate) -> Str {
   :crop(_)     | _      => "''"
   :stubble     | _      => "__"
   _            | :frost => "  "
-  _            | :mild  => ". "
+  _            | :mild  => " ."
   _            | :heat  => "::"
 }
 

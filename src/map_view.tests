@@ -51,7 +51,7 @@ fn model_glyphs(game: Reign, cell: Cell, climate: Climate) -> Str {
     :field => "''"
     :plain | :ice => match climate {
       :frost => "  "
-      :mild => ". "
+      :mild => " ."
       :heat => "::"
     }
   }
