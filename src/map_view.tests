@@ -1,4 +1,5 @@
 // These read the map as a player does, by how far each character is from the kingdom.
+import extra/tui
 import ./reign { Order }
 
 type Width = Int where 20 <= it <= 120
@@ -187,4 +188,18 @@ test "the way ahead is dotted as far as it's safe" {
   (x, y) = picture.find('♜')
   dots = picture.lines[y][x - 20..x].chunks(2).map(cell => cell.count(half => half.glyph == '.'))
   expect dots == [0, 0, 0, 0, 0, 0, 1, 1, 1, 1]
+}
+
+// Returns a style as a terminal with 256 colors shows it.
+fn in_256_colors(style: Style) -> Style {
+  var screen = tui.Pane.new(1, 1, 0)
+  _ = screen.push(tui.format_runs([tui.Run { text: "x", style }], :ansi256))
+  screen.row(0)[0].style
+}
+
+test "the whole strip is dotted on a terminal with 256 colors" {
+  picture = Picture.new(reign.reign_at(Cell { column: 0, row: 5 }, 0), (80, 19))
+  dots = picture.lines.join([]).filter(character => character.glyph == '.')
+  shown = dots.map(dot => in_256_colors(dot.style))
+  expect dots.size > 100 and shown.count(style => style.color == style.background) == 0
 }
