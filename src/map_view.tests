@@ -203,3 +203,17 @@ test "the whole strip is dotted on a terminal with 256 colors" {
   shown = dots.map(dot => in_256_colors(dot.style))
   expect dots.size > 100 and shown.count(style => style.color == style.background) == 0
 }
+
+test "in 256 colors, everything shows in every light, and no two climates share a ground" {
+  var climates = Map<Color, Climate>()
+  look = each(Look.plain, Look.ice, Look.mountain, Look.sea, Look.crop(9), Look.stubble)
+  for degrees in -90..=90 {
+    shown = in_256_colors(style(look, degrees * 60))
+    expect shown.color != shown.background
+
+    // Nobody can walk on these, so their climate doesn't matter.
+    if look is :mountain | :sea { continue }
+    climate = sky.climate(degrees * 60)
+    expect climates.get_or_insert(shown.background, climate) == climate
+  }
+}
