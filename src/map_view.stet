@@ -77,7 +77,10 @@ table glyph(look: Look, climate: Climate) -> Str {
 
 fn style(look: Look, height: Height) -> Style {
   light = sunlight(height)
+  climate = sky.climate(height)
   (ink, ground) = match look {
+    // The strip is about as bright as gray, so gray dots would be lost in it with 256 colors.
+    :plain if climate is :mild => (light.mixed(rgb(255, 255, 255), 30), light)
     :plain => (light.mixed(rgb(128, 128, 128), 45), light)
     :crop(_) => (rgb(255, 226, 90), light)
     :stubble => (rgb(170, 140, 100), light)
@@ -86,7 +89,6 @@ fn style(look: Look, height: Height) -> Style {
     :sea => (rgb(130, 200, 255), light.mixed(rgb(10, 84, 170), 62))
   }
 
-  climate = sky.climate(height)
   lit_ink = match climate {
     :frost => ink.mixed(light, 45)
     :mild => ink
