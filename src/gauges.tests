@@ -155,3 +155,9 @@ test "the herald gives no warning of a night or a day that isn't coming" {
   expect low * 60 < game.sun_height() < high * 60
   expect line_of(:herald, game).starts_with("At this latitude")
 }
+
+test "a kingdom on the equator isn't told to camp for a night that it can't catch" {
+  game = reign_at(Cell { column: 0, row: 9 }, 1440 - 28)
+  expect game.sun_height() / 60 == -6 and not game.is_resting()
+  expect line_of(:herald, game) == "At this latitude the sun outruns the legs."
+}
