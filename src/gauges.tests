@@ -161,3 +161,36 @@ test "a kingdom on the equator isn't told to camp for a night that it can't catc
   expect game.sun_height() / 60 == -6 and not game.is_resting()
   expect line_of(:herald, game) == "At this latitude the sun outruns the legs."
 }
+
+// Marches on for three hours, and returns how long it took to freeze, if it did.
+fn minutes_to_frost(start: Reign) -> Int? {
+  var game = start
+  for minutes in 1..=3 * 60 {
+    expect not game.is_resting()
+    game.pass_minute()
+    if game.sun_height() < -600 { return minutes }
+  }
+
+  none
+}
+
+test "the herald warns of the night only if marching on would freeze, and does so in time" {
+  row = each(0..19)
+  cells = List.filled_by(48, column => Cell { column, row })
+  start = cells
+      .filter(cell => first_planet.is_open(cell))
+      .max_by(cell => { kingdom.Kingdom.new(cell).way_ahead(first_planet, 48).size })
+    else panic("this row has no open ground")
+
+  for time in 0..8 * 1440 by 7 {
+    game = reign_at(start, time)
+    if not -600 <= game.sun_height() < -300 { continue }
+    frost = minutes_to_frost(game)
+    is_morning = sky.is_morning(game.realm.place(), time)
+    if news(game).starts_with("The night is just ahead.") {
+      expect is_morning and frost is not none
+    } else {
+      expect not is_morning or frost is not some(1..=60)
+    }
+  }
+}
