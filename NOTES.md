@@ -21,6 +21,7 @@
 - Frost or heat spoils about 2 sacks an hour at the edge of the strip, and a quarter of a sack more for each degree beyond it.
 - A field is reaped on arriving, in any climate. Waiting on it reaps nothing, and crossing its stubble doesn't delay its next crop.
 - The legs are at their slowest after 36 hours of marching, and an hour of rest undoes ten.
+- Within 5° of the frost line in the morning, the herald warns of the night if marching straight on would reach it within two hours.
 - A lap runs from the seam to the seam, however long it takes.
 - Time stands still in the help, in the chronicle and at the question that q asks during a reign.
 - Nothing is saved. Quitting prints the planet's number and the reign's totals.

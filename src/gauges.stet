@@ -23,6 +23,9 @@ const marks = (sky.heat_line + gauge_margin - lowest_mark) / degrees_per_mark
 // A warning comes this close to the edge of the strip.
 const warning_margin = 5 * degree
 
+// The night is only warned of if the kingdom would reach it within this time.
+const warning_minutes = 2 * 60
+
 pub table climate_color(climate: Climate) -> Color {
   :frost => :rgb(110, 200, 255)
   :mild  => :rgb(255, 214, 110)
@@ -120,17 +123,27 @@ fn news(game: Reign) -> Text {
     :heat => "Scorching! Losing {loss}. The dawn is lost, but dusk is coming."
     :mild if game.realm.is_camped => "In camp. The legs recover, and the people eat half as much."
     :mild if is_morning and height > sky.heat_line - warning_margin => "The day is close behind."
-    :mild if height < sky.frost_line + warning_margin and is_frost_ahead(game) =>
+    :mild if is_morning and height < sky.frost_line + warning_margin and is_frost_ahead(game) =>
       "The night is just ahead. Camp, or veer toward the equator."
     :mild => calm_news(game)
   }
 }
 
-// Near a pole the sun can skim the frost line all night without crossing it.
+// Says whether marching straight on would soon lead into the frost. In the tropics the night draws
+// away faster than the legs can follow, and near a pole the sun can skim the frost line all night.
 fn is_frost_ahead(game: Reign) -> Bool {
   here = game.realm.place()
-  ahead = Place { ..here, west: here.west + 4 * globe.column_width }
-  sky.climate(sky.sun_height(ahead, game.time)) is :frost
+  pace = straight_step_minutes(game)
+  for minutes in 1..=warning_minutes {
+    ahead = Place { ..here, west: here.west + globe.column_width * minutes / pace }
+    if sky.climate(sky.sun_height(ahead, game.time + minutes)) is :frost { return true }
+  }
+
+  false
+}
+
+fn straight_step_minutes(game: Reign) -> Int {
+  legs.step_minutes(game.realm.cell.row, game.realm.cell.row, game.realm.vigor)
 }
 
 fn open_sides(game: Reign) -> Str {
@@ -150,8 +163,7 @@ fn calm_news(game: Reign) -> Text {
   harvest = game.record.latest().harvest
   if harvest > 0 { return "Reaped {harvest.with_noun("sack", "sacks")}." }
 
-  row = game.realm.cell.row
-  lead = globe.column_width / sky.dawn_speed - legs.step_minutes(row, row, game.realm.vigor)
+  lead = globe.column_width / sky.dawn_speed - straight_step_minutes(game)
   if lead > 0 {
     "At this latitude the legs outrun the sun."
   } else if lead < 0 {
