@@ -156,6 +156,12 @@ test "a rest is marked from its tenth minute" {
   diary.check_every_page()
 }
 
+test "the list has room for a lap of over 100 hours" {
+  var diary = Diary.new(0)
+  diary.watch(:camp, 100 * 60)
+  diary.check_every_page()
+}
+
 test "each step of the selected lap has the color that the legend gives its climate" {
   var seen = Set<Char>()
   game = long_reign().game

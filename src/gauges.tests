@@ -1,3 +1,4 @@
+import extra/tui { Frame }
 import ./globe { Cell, Column, Row }
 import ./kingdom { Side }
 import ./reign { first_planet, reign_at }
@@ -5,10 +6,9 @@ import ./reign { first_planet, reign_at }
 type Gauge = calendar | stores_and_legs | sun | herald
 type Stores = Int where 1 <= it <= 1_000_000
 
-// Returns the gauge's text, with one space between its words.
-fn line_of(gauge: Gauge, game: Reign) -> Text {
+fn frame_of(gauge: Gauge, game: Reign) -> Frame {
   var session = ui.Session.new((80, 1))
-  frame = session.render((edit provider) => with ui.View = edit provider {
+  session.render((edit provider) => with ui.View = edit provider {
     match gauge {
       :calendar => calendar(game)
       :stores_and_legs => stores_and_legs(game)
@@ -16,8 +16,11 @@ fn line_of(gauge: Gauge, game: Reign) -> Text {
       :herald => herald(game)
     }
   })
+}
 
-  frame.text().words().list().join(" ")
+// Returns the gauge's text, with one space between its words.
+fn line_of(gauge: Gauge, game: Reign) -> Text {
+  frame_of(gauge, game).text().words().list().join(" ")
 }
 
 // Returns a kingdom that's partway through a step, unless its way is barred.
@@ -120,6 +123,19 @@ test "the stores never look empty while the reign lasts" (stores: Stores) {
   line = line_of(:stores_and_legs, reign_at(Cell { column: 0, row: 5 }, 0, stores))
   expect line.starts_with("Stores ■")
     and line.contains(" {((stores + 999) / 1000).with_commas()} sack")
+}
+
+test "the stores' bar turns red below half a day's food" {
+  (stores, climate) = each((21_599, Climate.heat), (21_600, Climate.mild))
+  runs = frame_of(:stores_and_legs, reign_at(Cell { column: 0, row: 5 }, 0, stores)).runs()[0]
+  expect runs.first_where(run => run.text.starts_with("■"))?.style.color == climate_color(climate)
+}
+
+test "the herald is bold just when the kingdom is freezing, scorching or barred" {
+  (column, row, hour, is_bold) =
+    each((0, 5, 0, false), (0, 5, 6, true), (0, 5, 18, true), (32, 4, 16, true))
+  game = reign_at(Cell { column, row }, hour * 60)
+  expect frame_of(:herald, game).runs()[0][0].style.bold == is_bold
 }
 
 test "the gauges follow the stores, the appetite and the legs" {
