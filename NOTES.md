@@ -1,7 +1,8 @@
 # Notes
 ## Open questions
-- **Is dusk safe too?** The spec keeps the kingdom in the sunrise, but decides heat and frost from the sun's height alone, and the sun is just as low at sunset. Height decides, so dusk is as mild as dawn. Reaching it means crossing the day, the night or a polar twilight.
+- **Is dusk safe too?** The spec keeps the kingdom in the sunrise, but decides heat and frost from the sun's height alone, and the sun is just as low at sunset. Height decides, so dusk is as mild as dawn. Reaching it over the ice costs about 22 sacks on the first day, and a reign that goes there can last as long as one that keeps to the dawn. The alternative is to make the evening do harm, whatever the sun's height.
 - **Must every reign end?** The spec only says that it lasts until the stores give out. Here the people multiply, so the kingdom eats more each day, and no route feeds it forever.
+- **Should the herald warn in camp and at dusk?** Its warnings that the day or the night is near come only in the morning, and only on the march. In camp and at dusk, its first word of frost or heat comes when the stores are already spoiling, and only the map and the sun's gauge show it coming. The alternative is to warn there too.
 
 ## Rules that must always hold
 1. I freeze or scorch only by the sun's height where my kingdom really is, in this season, and the map's seam makes no difference.
@@ -24,4 +25,4 @@
 - Within 5° of the frost line in the morning, the herald warns of the night if marching straight on would reach it within two hours.
 - A lap runs from the seam to the seam, however long it takes.
 - Time stands still in the help, in the chronicle and at the question that q asks during a reign.
-- Nothing is saved. Quitting prints the planet's number and the reign's totals.
+- Nothing is saved. Quitting with q prints the planet's number and the present reign's totals, if that reign has begun. Ctrl-C prints nothing, and r or n discards the last chronicle without asking.

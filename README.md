@@ -40,9 +40,9 @@ It's made for a UTF-8 terminal of at least 80 by 24. With fewer than 256 colors,
 
 ## What's only tested
 - The sun's height is compared with a separate model of a tilted globe, the stores with a plain ledger, and the time of every step on one planet with a table.
-- The map is compared, character by character, with the land and the light at each place, in every season and across the seam.
+- The map is compared, character by character, with the land and the light at each place, in every season and across the seam. The strip is checked to show without color, and in 256 colors.
 - The chronicle's page, with its route, marks and figures, is compared with a separate diary of the reign.
-- The gauges, the herald, the keys and the command line are tried on a simulated terminal. One script plays the built program.
+- The gauges, the herald, the keys and the command line are tried on a simulated terminal, and the warning of night is compared with a real march. One script plays the built program.
 - A planet is checked as it's made for a way from all open ground to both poles. That check is tested against a separate search.
 - The tropics have the most to reap. A robot plays whole reigns to check that harvesting them beats hiding at a pole.
 
