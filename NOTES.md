@@ -1,8 +1,6 @@
 # Notes
 ## Open questions
-- **Is dusk safe too?** The spec keeps the kingdom in the sunrise, but decides heat and frost from the sun's height alone, and the sun is just as low at sunset. Height decides, so dusk is as mild as dawn. Reaching it over the ice costs about 22 sacks on the first day, and a reign that goes there can last as long as one that keeps to the dawn. The alternative is to make the evening do harm, whatever the sun's height.
-- **Must every reign end?** The spec only says that it lasts until the stores give out. Here the people multiply, so the kingdom eats more each day, and no route feeds it forever.
-- **Should the herald warn in camp and at dusk?** Its warnings that the day or the night is near come only in the morning, and only on the march. In camp and at dusk, its first word of frost or heat comes when the stores are already spoiling, and only the map and the sun's gauge show it coming. The alternative is to warn there too.
+None.
 
 ## Rules that must always hold
 1. I freeze or scorch only by the sun's height where my kingdom really is, in this season, and the map's seam makes no difference.
@@ -11,6 +9,8 @@
 4. Dawn outruns me at the equator, where the harvests are best, and near the poles I have time to rest.
 5. My reign ends when the stores give out, and not before.
 6. The chronicle shows the route that I really walked, lap by lap.
+7. If I touch no key after a warning, that frost or heat comes at just the minute it gave, unless my reign ends first.
+8. If I'm safe and there's no warning, I can touch no key for two hours and nothing spoils.
 
 ## Other rules
 - The map runs from 72°N to 72°S in 19 rows, and around in 48 columns. Its top and bottom rows are open ice with no fields, and the kingdom can't go beyond them.
@@ -18,11 +18,17 @@
 - Every step goes west, northwest or southwest, and may pass diagonally between two obstacles. A change of course takes effect when the present step ends, but a camp stops the kingdom at once.
 - If the kingdom can't veer toward its course, it goes straight on. If that's barred too, it stands and counts as resting. It drops its course at once, even in camp or while paused, so one key toward an open side gets it moving. Steering breaks camp.
 - A reign starts at sunrise on the spring equinox, at 32°N on the seam, with 60 sacks. The axis tilts by 24°.
-- The people eat about 43 sacks on the first day, and about 6 more on each day after. The stores have no limit.
+- Dusk is as safe as dawn, since the sun's height alone decides.
+- The people eat about 43 sacks on the first day, and about 6 more on each day after, so every reign ends. The stores have no limit.
 - Frost or heat spoils about 2 sacks an hour at the edge of the strip, and a quarter of a sack more for each degree beyond it.
 - A field is reaped on arriving, in any climate. Waiting on it reaps nothing, and crossing its stubble doesn't delay its next crop.
 - The legs are at their slowest after 36 hours of marching, and an hour of rest undoes ten.
-- Within 5° of the frost line in the morning, the herald warns of the night if marching straight on would reach it within two hours.
+- The herald warns at any hour and latitude, and however low the stores are. A warning takes the place of "In camp", and of the news of a harvest or of the pace.
+- A barred kingdom is told which way to steer, and then the warning. In frost or heat it's told what it's losing instead, with no further advice.
+- Only a safe kingdom is warned, so in frost or heat nothing follows "Paused".
+- In heat after noon, the herald's advice is to camp for the dusk.
+- The sun's gauge gives the nearest degree, but at least 29° above in heat, and at least 11° below in frost.
+- Each of the herald's lines fits in 80 columns, and so does "Paused" with its warning.
 - A lap runs from the seam to the seam, however long it takes.
 - Time stands still in the help, in the chronicle and at the question that q asks during a reign.
 - Nothing is saved. Quitting with q prints the planet's number and the present reign's totals, if that reign has begun. Ctrl-C prints nothing, and r or n discards the last chronicle without asking.
