@@ -288,3 +288,18 @@ test "a screen of 24 rows or more has room for the whole map, with the gauges an
   below = lines[top + 2 + map_lines..]
   expect below[0].starts_with("Sun") and below[2].ends_with("q quit")
 }
+
+// Passes the game's time until this minute of the reign.
+fn Player.skip_to(edit self, minute: Int) { @skip(minute - @state.game.time) }
+
+test "the sun's gauge leaves the safe figures in the minute that the stores start to spoil" {
+  (keys, minute, before, after) =
+    each((" ", 130, "28° above", "29° above"), (up.repeat(5), 184, "10° below", "11° below"))
+  var player = Player.new()
+  player.press(keys)
+  player.skip_to(minute - 2)
+  expect player.screen().contains("{before} the horizon")
+  player.skip_to(minute)
+  expect player.screen().contains("Losing 2 sacks an hour.")
+  expect player.screen().contains("{after} the horizon")
+}
