@@ -84,11 +84,25 @@ pub fn sun(game: Reign) {
     )
   }
 
-  degrees = words.whole_degrees(height)
+  degrees = shown_degrees(height)
   side = if degrees < 0 { "below" } else { "above" }
   runs.push(run(" heat", Style { color: climate_color(:heat) }))
   runs.push(run("  {degrees.abs()}° {side} the horizon"))
   ui.styled_text(runs, wraps: false)
+}
+
+fn shown_degrees(height: sky.Height) -> Int {
+  // The figure is one of heat or frost just when the kingdom is in it.
+  claim (result >= 29) == (height > 28 * 60) and (result <= -11) == (height < -10 * 60)
+
+  // It's the nearest degree, except within a degree outside the strip.
+  claim if 28 * 60 < height < 29 * 60 or -11 * 60 < height < -10 * 60 {
+    (result * 60 - height).abs() < 60
+  } else {
+    -30 < result * 60 - height <= 30
+  }
+
+  words.whole_degrees(height)
 }
 
 fn mark_climate(mark: Int) -> Climate {
