@@ -102,7 +102,12 @@ fn shown_degrees(height: sky.Height) -> Int {
     -30 < result * 60 - height <= 30
   }
 
-  words.whole_degrees(height)
+  nearest = words.whole_degrees(height)
+  match sky.climate(height) {
+    :frost => min(nearest, sky.frost_line / degree - 1)
+    :mild => nearest
+    :heat => max(nearest, sky.heat_line / degree + 1)
+  }
 }
 
 fn mark_climate(mark: Int) -> Climate {
