@@ -24,6 +24,9 @@ fn Player.frame(edit self) -> Frame {
 
 fn Player.screen(edit self) -> Text { @frame().text() }
 
+// Returns the line below the sun's gauge, on a screen of 80 by 24.
+fn Player.herald(edit self) -> Text { @screen().lines()[22] }
+
 fn Player.press(edit self, keys: Str) {
   @session.send_keys(keys)
   _ = @frame()
@@ -302,4 +305,15 @@ test "the sun's gauge leaves the safe figures in the minute that the stores star
   player.skip_to(minute)
   expect player.screen().contains("Losing 2 sacks an hour.")
   expect player.screen().contains("{after} the horizon")
+}
+
+test "a kingdom that's marching into the noon is told to camp, which ends the heat" {
+  var player = Player.new()
+  player.press(up.repeat(5))
+  player.skip_to(1462)
+  expect player.herald()
+    == "Scorching! Losing 2 sacks an hour. The dawn is lost. Camp for the dusk."
+  player.press(" ")
+  player.skip(2)
+  expect player.state.game.sun_height() <= 28 * 60
 }
