@@ -84,6 +84,28 @@ test "the herald's advice suits the time of day" {
   expect line_of(:herald, reign_at(Cell { column: 0, row: 5 }, hour * 60)).ends_with(advice)
 }
 
+test "a player who waits for the dusk or the dawn, as the herald says to, is safe by then" {
+  (row, day) = (each(0..19), each(0..8))
+  column = List.filled_by(48, column => column).first_where(column => {
+    kingdom.Kingdom.new(Cell { column, row }).way_ahead(first_planet, 3).size == 3
+      and first_planet.is_open(Cell { column, row })
+  }) else panic("no march can be made along this row")
+
+  for hour in 0..24 {
+    var game = reign_at(Cell { column, row }, day * 1440 + hour * 60 + 5)
+    said = news(game)
+    if not said.contains("dusk") and not said.contains("dawn") { continue }
+    if said.contains("Camp") { game.obey(:camp) }
+
+    // Noon is six hours before sunset, but a polar winter's night can last until nearly noon.
+    deadline = game.time + if said.contains("dusk") { 6 * 60 } else { 12 * 60 }
+    while not -600 <= game.sun_height() <= 1680 {
+      expect game.time < deadline
+      game.pass_minute()
+    }
+  }
+}
+
 test "the herald says whether the legs or the sun will win the next step" {
   (row, is_tired) = (each(0..19), each(false, true))
   column = List.filled_by(48, column => column).first_where(column => {
