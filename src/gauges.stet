@@ -139,7 +139,7 @@ fn news(game: Reign) -> Text {
     :frost if is_morning => "Freezing! Losing {loss}. Camp for the dawn, or leave the pole."
     :frost => "Freezing! Losing {loss}. The sun has set, and lies to the west."
     :heat if is_morning => "Scorching! Losing {loss}. Hurry west, which is quicker near a pole."
-    :heat => "Scorching! Losing {loss}. The dawn is lost, but dusk is coming."
+    :heat => "Scorching! Losing {loss}. The dawn is lost. Camp for the dusk."
     :mild if game.realm.is_camped => "In camp. The legs recover, and the people eat half as much."
     :mild if is_morning and height > sky.heat_line - warning_margin => "The day is close behind."
     :mild if is_morning and height < sky.frost_line + warning_margin and is_frost_ahead(game) =>

@@ -76,7 +76,7 @@ test "the herald's advice suits the time of day" {
   (hour, advice) = each(
     (2, "The day is close behind."),
     (5, "Hurry west, which is quicker near a pole."),
-    (7, "The dawn is lost, but dusk is coming."),
+    (7, "The dawn is lost. Camp for the dusk."),
     (11, "At this latitude the legs outrun the sun."),
     (17, "The sun has set, and lies to the west."),
     (19, "Camp for the dawn, or leave the pole."),

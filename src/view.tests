@@ -109,7 +109,7 @@ test "the herald follows a camp through the day" {
   (minutes, news) = each(
     (10, "In camp."),
     (3 * 60, "Scorching! Losing 5 sacks an hour. Hurry west"),
-    (7 * 60, "dusk is coming"),
+    (7 * 60, "Camp for the dusk."),
   )
   var player = Player.new()
   player.press(" ")
