@@ -317,3 +317,32 @@ test "a kingdom that's marching into the noon is told to camp, which ends the he
   player.skip(2)
   expect player.state.game.sun_height() <= 28 * 60
 }
+
+test "a camp is warned of the heat two hours ahead" {
+  var player = Player.new()
+  player.press(" ")
+  player.skip_to(8)
+  expect player.herald() == "In camp. The legs recover, and the people eat half as much."
+  player.skip_to(10)
+  expect player.herald().starts_with("Heat in 2:00.")
+  player.skip_to(100)
+  expect player.herald().starts_with("Heat in 0:30.")
+}
+
+test "a barred kingdom is warned, and then told what it's losing" {
+  (minute, line) = each(
+    (240, "The way is barred! Steer south."),
+    (242, "The way is barred! Steer south. Heat in 2:00."),
+    (362, "The way is barred! Steer south. Scorching! Losing 2 sacks an hour."),
+  )
+  var player = Player.new()
+  player.skip_to(minute)
+  expect player.herald() == line
+}
+
+test "a kingdom that marches through the dusk is warned of the heat beyond it" {
+  var player = Player.new()
+  player.press(up.repeat(5))
+  player.skip_to(1402)
+  expect player.herald().starts_with("Heat in 1:00.")
+}
