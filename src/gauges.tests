@@ -1,7 +1,8 @@
+import random
 import extra/tui { Frame }
 import ./globe { Cell, Column, Row }
 import ./kingdom { Side }
-import ./reign { first_planet, reign_at }
+import ./reign { first_planet, reign_at, with_stores }
 
 type Gauge = calendar | stores_and_legs | sun | herald
 type Stores = Int where 1 <= it <= 1_000_000
@@ -39,6 +40,11 @@ fn gets_moving(barred: Reign, side: Side) -> Bool {
   game.realm.place() != barred.realm.place()
 }
 
+fn barred_words(game: Reign) -> Text {
+  sides = Side.all.filter(side => gets_moving(game, side)).map(side => side.name).join(" or ")
+  "The way is barred! Steer {sides}."
+}
+
 test "a barred kingdom is told just the sides that get it moving" {
   var advice = Set<Text>()
   for at in 0..48 * 19 {
@@ -59,16 +65,18 @@ test "the herald cries frost or heat just when the stores are spoiling, and says
   time: u16,
 ) {
   var game = under_way(column, row, time)
-  stores = game.stores
+  (stores, is_barred) = (game.stores, game.is_resting())
   game.pass_minute()
-  if game.realm.is_barred(game.world) { return }
-  spoiled = stores - game.stores - (30 + 4 * (game.time / 1440))
+  spoiled = stores - game.stores - (30 + 4 * (game.time / 1440)) / if is_barred { 2 } else { 1 }
   line = line_of(:herald, game)
+  cry = if game.sun_height() < 0 { "Freezing" } else { "Scorching" }
+  loss = "{cry}! Losing {(spoiled * 60).ceil_div(1000)} sacks an hour."
   if spoiled == 0 {
     expect not line.contains("Freezing") and not line.contains("Scorching")
+  } else if is_barred {
+    expect line == "{barred_words(game)} {loss}"
   } else {
-    cry = if game.sun_height() < 0 { "Freezing" } else { "Scorching" }
-    expect line.starts_with("{cry}! Losing {(spoiled * 60).ceil_div(1000)} sacks an hour.")
+    expect line.starts_with(loss)
   }
 }
 
@@ -235,5 +243,51 @@ test "the herald warns of the night only if marching on would freeze, and does s
     } else {
       expect not is_morning or frost is not some(1..=60)
     }
+  }
+}
+
+// Returns safe kingdoms at any place, hour and season, with any legs and course. Some are in camp,
+// some are barred, and some will starve in the next minute.
+fn safe_reigns(seed: u32) -> List<Reign> {
+  var rng = random.new(seed), games = List<Reign>()
+  while games.size < 40 {
+    cell = Cell { column: rng.below(48), row: rng.below(19) }
+    if not first_planet.is_open(cell) { continue }
+    var game = reign_at(cell, rng.below(16 * 1440), vigor: rng.below(36 * 60 + 1))
+    side = Side.all[rng.below(2)]
+    for _ in 0..rng.below(6) { game.obey(:steer(side)) }
+    for _ in 0..rng.below(45) { game.pass_minute() }
+    if rng.chance(0.3) { game.obey(:camp) }
+    if rng.chance(0.3) { game = with_stores(game, 1) }
+    if -600 <= game.sun_height() <= 1680 { games.push(game) }
+  }
+
+  games
+}
+
+// Plays on for two hours with no keys, and with stores that will last. Returns what first spoils
+// them, and after how many minutes.
+fn first_spoiling(start: Reign) -> (Text, Int)? {
+  var game = with_stores(start, 1_000_000)
+  for minutes in 1..=120 {
+    game.pass_minute()
+    if game.sun_height() < -600 { return ("Frost", minutes) }
+    if game.sun_height() > 1680 { return ("Heat", minutes) }
+  }
+
+  none
+}
+
+// Returns the warning that playing on shows to be due.
+fn due_warning(game: Reign) -> Text? {
+  (harm, minutes) = try first_spoiling(game)
+  "{harm} in {minutes / 60}:{(minutes % 60).zero_pad(2)}."
+}
+
+test "the herald warns of any frost or heat within two hours, to the minute" (seed: u32) {
+  for game in safe_reigns(seed) {
+    warning = due_warning(game) else continue
+    is_barred = game.realm.is_barred(game.world)
+    expect news(game) == if is_barred { "{barred_words(game)} {warning}" } else { warning }
   }
 }

@@ -16,6 +16,8 @@ pub fn reign_at(
   Reign { ..Reign.new(first_planet), realm: kingdom.with_vigor(cell, vigor), record, time, stores }
 }
 
+pub fn with_stores(game: Reign, stores: Size) -> Reign { Reign { ..game, stores } }
+
 fn Reign.cost_of_minute(edit self) -> Int {
   before = @stores
   @pass_minute()
