@@ -1,6 +1,7 @@
 // The lines above and below the map, which say how the kingdom is doing.
 import extra/term_ui as ui
 import extra/tui { Color, Run, Style }
+import ./forecast
 import ./globe
 import ./kingdom
 import ./legs
@@ -131,21 +132,42 @@ pub fn herald(game: Reign) {
 
 fn news(game: Reign) -> Text {
   height = game.sun_height()
-  if game.realm.is_barred(game.world) { return "The way is barred! Steer {open_sides(game)}." }
+  climate = sky.climate(height)
+  if game.realm.is_barred(game.world) {
+    barred = "The way is barred! Steer {open_sides(game)}."
+    return if climate is :mild { with_warning(barred, game) } else { "{barred} {loss(height)}" }
+  }
 
-  loss = "{(upkeep.harm(height) * 60).ceil_div(loaves_per_sack)} sacks an hour"
   is_morning = sky.is_morning(game.realm.place(), game.time)
-  match sky.climate(height) {
-    :frost if is_morning => "Freezing! Losing {loss}. Camp for the dawn, or leave the pole."
-    :frost => "Freezing! Losing {loss}. The sun has set, and lies to the west."
-    :heat if is_morning => "Scorching! Losing {loss}. Hurry west, which is quicker near a pole."
-    :heat => "Scorching! Losing {loss}. The dawn is lost. Camp for the dusk."
+  match climate {
+    :frost if is_morning => "{loss(height)} Camp for the dawn, or leave the pole."
+    :frost => "{loss(height)} The sun has set, and lies to the west."
+    :heat if is_morning => "{loss(height)} Hurry west, which is quicker near a pole."
+    :heat => "{loss(height)} The dawn is lost. Camp for the dusk."
+    :mild if warning(game) is some(warned) => warned
     :mild if game.realm.is_camped => "In camp. The legs recover, and the people eat half as much."
     :mild if is_morning and height > sky.heat_line - warning_margin => "The day is close behind."
     :mild if is_morning and height < sky.frost_line + warning_margin and is_frost_ahead(game) =>
       "The night is just ahead. Camp, or veer toward the equator."
     :mild => calm_news(game)
   }
+}
+
+fn loss(height: sky.Height) -> Text {
+  proved require sky.climate(height) is not :mild
+
+  cry = if sky.climate(height) is :frost { "Freezing" } else { "Scorching" }
+  "{cry}! Losing {(upkeep.harm(height) * 60).ceil_div(loaves_per_sack)} sacks an hour."
+}
+
+fn warning(game: Reign) -> Text? {
+  harm = try forecast.coming_harm(game)
+  name = if harm.climate is :frost { "Frost" } else { "Heat" }
+  "{name} in {words.hours_and_minutes(harm.minutes)}."
+}
+
+fn with_warning(line: Str, game: Reign) -> Text {
+  if warning(game) is some(warned) { "{line} {warned}" } else { line }
 }
 
 // Says whether marching straight on would soon lead into the frost. In the tropics the night draws

@@ -52,7 +52,7 @@ test "a barred kingdom is told just the sides that get it moving" {
     if not first_planet.is_open(cell) or first_planet.step(cell, :west) is not none { continue }
     game = reign_at(cell, 0)
     sides = Side.all.filter(side => gets_moving(game, side)).map(side => side.name).join(" or ")
-    expect line_of(:herald, game) == "The way is barred! Steer {sides}."
+    expect line_of(:herald, game).starts_with("The way is barred! Steer {sides}.")
     advice.add(sides)
   }
 
@@ -225,7 +225,7 @@ fn minutes_to_frost(start: Reign) -> Int? {
   none
 }
 
-test "the herald warns of the night only if marching on would freeze, and does so in time" {
+test "near the frost line, the herald warns just if marching on would freeze in two hours" {
   row = each(0..19)
   cells = List.filled_by(48, column => Cell { column, row })
   start = cells
@@ -237,12 +237,7 @@ test "the herald warns of the night only if marching on would freeze, and does s
     game = reign_at(start, time)
     if not -600 <= game.sun_height() < -300 { continue }
     frost = minutes_to_frost(game)
-    is_morning = sky.is_morning(game.realm.place(), time)
-    if news(game).starts_with("The night is just ahead.") {
-      expect is_morning and frost is not none
-    } else {
-      expect not is_morning or frost is not some(1..=60)
-    }
+    expect news(game).starts_with("Frost in") == (frost is some(1..=120))
   }
 }
 

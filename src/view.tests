@@ -3,6 +3,7 @@ import extra/tui { Frame }
 import ./globe { Cell }
 import ./planet { Planet }
 import ./reign { reign_at }
+import ./words
 
 const up = "\x1b[A"
 const down = "\x1b[B"
@@ -107,7 +108,7 @@ test "the gauges show the stores, the place and the sun" {
 
 test "the herald follows a camp through the day" {
   (minutes, news) = each(
-    (10, "In camp."),
+    (8, "In camp."),
     (3 * 60, "Scorching! Losing 5 sacks an hour. Hurry west"),
     (7 * 60, "Camp for the dusk."),
   )
@@ -241,7 +242,8 @@ test "the herald warns of the night before the frost bites" {
   var player = Player.new()
   player.press(up.repeat(5))
   while player.state.game.sun_height() > -8 * 60 { player.skip(1) }
-  expect player.screen().contains("The night is just ahead.")
+  expect player.herald()
+    .starts_with("Frost in {words.hours_and_minutes(184 - player.state.game.time)}.")
   while player.state.game.sun_height() >= -10 * 60 { player.skip(1) }
   expect player.screen().contains("Freezing! Losing 2 sacks an hour. Camp for the dawn")
 }
