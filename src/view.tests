@@ -348,3 +348,11 @@ test "a kingdom that marches through the dusk is warned of the heat beyond it" {
   player.skip_to(1402)
   expect player.herald().starts_with("Heat in 1:00.")
 }
+
+test "a kingdom that's leaving the day isn't warned of it" {
+  var player = Player.new()
+  player.press(up.repeat(5))
+  player.skip_to(each(708, 720, 807))
+  expect player.herald() == "At this latitude the legs outrun the sun."
+  if player.state.game.time == 720 { expect player.screen().contains("27° above the horizon") }
+}
