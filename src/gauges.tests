@@ -286,3 +286,17 @@ test "the herald warns of any frost or heat within two hours, to the minute" (se
     expect news(game) == if is_barred { "{barred_words(game)} {warning}" } else { warning }
   }
 }
+
+test "the herald gives only calm news if nothing would spoil within two hours" (seed: u32) {
+  for game in safe_reigns(seed) {
+    if first_spoiling(game) is not none { continue }
+    said = news(game)
+    if game.realm.is_barred(game.world) {
+      expect said == barred_words(game)
+    } else if game.realm.is_camped {
+      expect said == "In camp. The legs recover, and the people eat half as much."
+    } else {
+      expect said == calm_news(game)
+    }
+  }
+}
