@@ -6,7 +6,7 @@ import ./globe
 import ./kingdom
 import ./legs
 import ./reign { Reign }
-import ./sky { Climate, Place, degree }
+import ./sky { Climate, degree }
 import ./upkeep { loaves_per_sack }
 import ./words
 
@@ -20,12 +20,6 @@ const degrees_per_mark = 2 * degree
 const gauge_margin = 12 * degree
 const lowest_mark = sky.frost_line - gauge_margin
 const marks = (sky.heat_line + gauge_margin - lowest_mark) / degrees_per_mark
-
-// A warning comes this close to the edge of the strip.
-const warning_margin = 5 * degree
-
-// The night is only warned of if the kingdom would reach it within this time.
-const warning_minutes = 2 * 60
 
 pub table climate_color(climate: Climate) -> Color {
   :frost => :rgb(110, 200, 255)
@@ -146,9 +140,6 @@ fn news(game: Reign) -> Text {
     :heat => "{loss(height)} The dawn is lost. Camp for the dusk."
     :mild if warning(game) is some(warned) => warned
     :mild if game.realm.is_camped => "In camp. The legs recover, and the people eat half as much."
-    :mild if is_morning and height > sky.heat_line - warning_margin => "The day is close behind."
-    :mild if is_morning and height < sky.frost_line + warning_margin and is_frost_ahead(game) =>
-      "The night is just ahead. Camp, or veer toward the equator."
     :mild => calm_news(game)
   }
 }
@@ -170,23 +161,6 @@ fn with_warning(line: Str, game: Reign) -> Text {
   if warning(game) is some(warned) { "{line} {warned}" } else { line }
 }
 
-// Says whether marching straight on would soon lead into the frost. In the tropics the night draws
-// away faster than the legs can follow, and near a pole the sun can skim the frost line all night.
-fn is_frost_ahead(game: Reign) -> Bool {
-  here = game.realm.place()
-  pace = straight_step_minutes(game)
-  for minutes in 1..=warning_minutes {
-    ahead = Place { ..here, west: here.west + globe.column_width * minutes / pace }
-    if sky.climate(sky.sun_height(ahead, game.time + minutes)) is :frost { return true }
-  }
-
-  false
-}
-
-fn straight_step_minutes(game: Reign) -> Int {
-  legs.step_minutes(game.realm.cell.row, game.realm.cell.row, game.realm.vigor)
-}
-
 fn open_sides(game: Reign) -> Str {
   proved require game.realm.is_barred(game.world)
 
@@ -204,7 +178,8 @@ fn calm_news(game: Reign) -> Text {
   harvest = game.record.latest().harvest
   if harvest > 0 { return "Reaped {harvest.with_noun("sack", "sacks")}." }
 
-  lead = globe.column_width / sky.dawn_speed - straight_step_minutes(game)
+  row = game.realm.cell.row
+  lead = globe.column_width / sky.dawn_speed - legs.step_minutes(row, row, game.realm.vigor)
   if lead > 0 {
     "At this latitude the legs outrun the sun."
   } else if lead < 0 {

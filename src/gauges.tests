@@ -82,7 +82,7 @@ test "the herald cries frost or heat just when the stores are spoiling, and says
 
 test "the herald's advice suits the time of day" {
   (hour, advice) = each(
-    (2, "The day is close behind."),
+    (2, "At this latitude the legs outrun the sun."),
     (5, "Hurry west, which is quicker near a pole."),
     (7, "The dawn is lost. Camp for the dusk."),
     (11, "At this latitude the legs outrun the sun."),
