@@ -15,6 +15,14 @@ pub fn coming_harm(game: Reign) -> Harm? {
   first_harm(game.world, game.realm, game.time, warning_minutes)
 }
 
+// Says whether breaking camp, or making camp on the march, would keep the kingdom safe through the
+// minute when a harm is due.
+pub fn can_be_escaped(game: Reign, harm: Harm) -> Bool {
+  var realm = game.realm
+  realm.set_camped(not realm.is_camped)
+  first_harm(game.world, realm, game.time, harm.minutes) is none
+}
+
 // This walks a copy of the kingdom and not of the reign, which would stop when its stores gave out.
 fn first_harm(world: Planet, start: Kingdom, now: Minute, last_minute: Size) -> Harm? {
   var realm = start

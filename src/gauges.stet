@@ -154,7 +154,9 @@ fn loss(height: sky.Height) -> Text {
 fn warning(game: Reign) -> Text? {
   harm = try forecast.coming_harm(game)
   name = if harm.climate is :frost { "Frost" } else { "Heat" }
-  "{name} in {words.hours_and_minutes(harm.minutes)}."
+  when = "{name} in {words.hours_and_minutes(harm.minutes)}."
+  if not forecast.can_be_escaped(game, harm) { return when }
+  if game.realm.is_camped { "{when} March on." } else { "{when} Camp." }
 }
 
 fn with_warning(line: Str, game: Reign) -> Text {

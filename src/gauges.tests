@@ -2,7 +2,7 @@ import random
 import extra/tui { Frame }
 import ./globe { Cell, Column, Row }
 import ./kingdom { Side }
-import ./reign { first_planet, reign_at, with_stores }
+import ./reign { Order, first_planet, reign_at, with_stores }
 
 type Gauge = calendar | stores_and_legs | sun | herald
 type Stores = Int where 1 <= it <= 1_000_000
@@ -273,13 +273,24 @@ fn first_spoiling(start: Reign) -> (Text, Int)? {
   none
 }
 
-// Returns the warning that playing on shows to be due.
+// Returns the warning and the advice that playing on shows to be due.
 fn due_warning(game: Reign) -> Text? {
   (harm, minutes) = try first_spoiling(game)
-  "{harm} in {minutes / 60}:{(minutes % 60).zero_pad(2)}."
+  (order, advice) = if game.realm.is_camped {
+    (Order.march, " March on.")
+  } else {
+    (:camp, " Camp.")
+  }
+
+  var advised = game
+  advised.obey(order)
+  is_spoiled = first_spoiling(advised) is some((_, first)) and first <= minutes
+  "{harm} in {minutes / 60}:{(minutes % 60).zero_pad(2)}.{if is_spoiled { "" } else { advice }}"
 }
 
-test "the herald warns of any frost or heat within two hours, to the minute" (seed: u32) {
+test "the herald warns of any frost or heat within two hours, with any order that averts it" (
+  seed: u32,
+) {
   for game in safe_reigns(seed) {
     warning = due_warning(game) else continue
     is_barred = game.realm.is_barred(game.world)

@@ -326,9 +326,9 @@ test "a camp is warned of the heat two hours ahead" {
   player.skip_to(8)
   expect player.herald() == "In camp. The legs recover, and the people eat half as much."
   player.skip_to(10)
-  expect player.herald().starts_with("Heat in 2:00.")
+  expect player.herald() == "Heat in 2:00. March on."
   player.skip_to(100)
-  expect player.herald().starts_with("Heat in 0:30.")
+  expect player.herald() == "Heat in 0:30. March on."
 }
 
 test "a barred kingdom is warned, and then told what it's losing" {
@@ -346,7 +346,7 @@ test "a kingdom that marches through the dusk is warned of the heat beyond it" {
   var player = Player.new()
   player.press(up.repeat(5))
   player.skip_to(1402)
-  expect player.herald().starts_with("Heat in 1:00.")
+  expect player.herald() == "Heat in 1:00. Camp."
 }
 
 test "a kingdom that's leaving the day isn't warned of it" {
@@ -355,4 +355,30 @@ test "a kingdom that's leaving the day isn't warned of it" {
   player.skip_to(each(708, 720, 807))
   expect player.herald() == "At this latitude the legs outrun the sun."
   if player.state.game.time == 720 { expect player.screen().contains("27° above the horizon") }
+}
+
+test "a kingdom that's still climbing is warned of the frost at the end of its course" {
+  var player = Player.new()
+  player.press(up.repeat(5))
+  player.skip_to(62)
+  expect player.herald() == "At this latitude the legs outrun the sun."
+  player.skip_to(64)
+  expect player.herald() == "Frost in 2:00. Camp." and player.state.game.realm.cell.row > 0
+}
+
+// Marches too late to get past the mountain that bars the first row.
+fn Player.set_out_late(edit self) {
+  @press(" ")
+  @skip_to(116)
+  @press(" ")
+}
+
+test "a warning has no advice if camping would only bring the heat sooner" {
+  var player = Player.new()
+  player.set_out_late()
+  player.skip_to(240)
+  expect player.herald() == "At this latitude the legs outrun the sun."
+  expect player.screen().contains("24° above the horizon")
+  player.skip_to(242)
+  expect player.herald() == "Heat in 2:00."
 }
