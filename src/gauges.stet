@@ -159,7 +159,7 @@ fn warning(game: Reign) -> Text? {
   if game.realm.is_camped { "{when} March on." } else { "{when} Camp." }
 }
 
-fn with_warning(line: Str, game: Reign) -> Text {
+pub fn with_warning(line: Str, game: Reign) -> Text {
   if warning(game) is some(warned) { "{line} {warned}" } else { line }
 }
 

@@ -311,3 +311,16 @@ test "the herald gives only calm news if nothing would spoil within two hours" (
     }
   }
 }
+
+test "the herald's line fits in 80 columns, wherever and whenever it's read" {
+  var widest = 0
+  for at in 0..48 * 19 {
+    cell = Cell { column: at % 48, row: at / 48 }
+    if not first_planet.is_open(cell) { continue }
+    for hour in 0..24 {
+      widest = max(widest, news(reign_at(cell, at % 8 * 1440 + hour * 60)).char_count())
+    }
+  }
+
+  expect widest <= 80
+}

@@ -66,7 +66,8 @@ fn map_page(edit state: App) {
   ui.canvas((edit frame) => map_view.draw(edit frame, state.game))
   gauges.sun(state.game)
   if state.is_paused {
-    ui.label("Paused. You can set a course, and press p to go on.", style: Style { bold: true })
+    line = gauges.with_warning("Paused. You can set a course, and press p to go on.", state.game)
+    ui.label(line, style: Style { bold: true })
   } else {
     gauges.herald(state.game)
   }

@@ -382,3 +382,28 @@ test "a warning has no advice if camping would only bring the heat sooner" {
   player.skip_to(242)
   expect player.herald() == "Heat in 2:00."
 }
+
+const paused = "Paused. You can set a course, and press p to go on."
+
+test "a paused player can try a course, and see whether it's safe" {
+  var player = Player.new()
+  player.set_out_late()
+  player.skip_to(300)
+  player.press("p")
+  expect player.herald() == "{paused} Heat in 1:02."
+  player.press(down)
+  expect player.herald() == paused
+}
+
+test "the paused line has the warning's advice, and no warning once the harm has come" {
+  (minute, line) = each(
+    (129, "{paused} Heat in 0:01. March on."),
+    (10, "{paused} Heat in 2:00. March on."),
+    (130, paused),
+  )
+  var player = Player.new()
+  player.press(" ")
+  player.skip_to(minute)
+  player.press("p")
+  expect player.herald() == line
+}
