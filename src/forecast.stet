@@ -1,8 +1,11 @@
 // What the sun will do to a kingdom if the player presses no more keys.
+part proofs/forecast
+
 import ./kingdom { Kingdom }
 import ./planet { Planet }
 import ./reign { Reign }
 import ./sky { Climate, Minute }
+import ./upkeep
 
 const warning_minutes = 2 * 60
 
@@ -25,12 +28,30 @@ pub fn can_be_escaped(game: Reign, harm: Harm) -> Bool {
 
 // This walks a copy of the kingdom and not of the reign, which would stop when its stores gave out.
 fn first_harm(world: Planet, start: Kingdom, now: Minute, last_minute: Size) -> Harm? {
+  claim if result is some(harm) {
+    1 <= harm.minutes <= last_minute
+      and climate_after(world, start, now, harm.minutes) == harm.climate
+  }
+
+  claim every minutes in 1..=last_minute {
+    if result is none or result is some(harm) and minutes < harm.minutes {
+      climate_after(world, start, now, minutes) is :mild
+    }
+  }
+
   var realm = start
   for minutes in 1..=last_minute {
-    _ = realm.pass_minute(world)
+    invariant realm == start.left_alone(world, minutes - 1)
+    invariant every earlier in 1..minutes { climate_after(world, start, now, earlier) is :mild }
+
+    realm = realm.a_minute_later(world)
     climate = sky.climate(sky.sun_height(realm.place(), now + minutes))
     if climate is not :mild { return Harm { climate, minutes } }
   }
 
   none
+}
+
+spec fn climate_after(world: Planet, start: Kingdom, now: Minute, minutes: Int) -> Climate {
+  sky.climate(sky.sun_height(start.left_alone(world, minutes).place(), now + minutes))
 }

@@ -190,6 +190,17 @@ pub fn Kingdom.pass_minute(edit self, world: Planet) -> Progress {
   progress
 }
 
+pub fn Kingdom.a_minute_later(self, world: Planet) -> Kingdom {
+  var later = self
+  _ = later.pass_minute(world)
+  later
+}
+
+// Returns the kingdom as it will be after so many minutes with no orders.
+pub spec fn Kingdom.left_alone(self, world: Planet, minutes: Int) -> Kingdom {
+  if minutes <= 0 { self } else { @left_alone(world, minutes - 1).a_minute_later(world) }
+}
+
 // However it's rounded, each minute of a stride covers about the same share of a column.
 proof fn share_of_a_minute(walked: Int, minutes: Int) {
   require 0 <= walked < minutes and 11 <= minutes <= 42

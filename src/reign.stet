@@ -112,6 +112,9 @@ pub fn Reign.pass_minute(edit self) {
     kingdom.is_fair_march((old @realm).place(), @realm.place())
   }
 
+  // Nothing but the land has a say in how the kingdom walks, so the walk can be foretold.
+  claim if old @stores > 0 { @realm == (old @realm).a_minute_later(@world) }
+
   // Time changes no order, except that a barred kingdom drops its course.
   claim @realm.is_camped == old @realm.is_camped
   claim @realm.course == @realm.course_kept(@world, old @realm.course)
