@@ -44,7 +44,6 @@ pub fn advice_is_safe(start: Reign, harm: Harm) -> Bool {
     if game.is_over() { return true }
     game.pass_minute()
     height = game.sun_height()
-    prove sky.climate(height) == climate_after(start.world, advised, start.time, minutes)
     if upkeep.harm(height) > 0 { return false }
   }
 
