@@ -1,6 +1,6 @@
 # Notes
 ## Open questions
-None.
+- **Should the herald always say to camp in heat after noon?** It does today, and camping always ends that heat by sunset. But on the summer ice in the first hour after noon, marching back through the noon is quicker: five minutes after midsummer's noon at 72°N, it takes 2:45, and camping takes 4:30. The alternative is to advise whichever ends the heat sooner.
 
 ## Rules that must always hold
 1. I freeze or scorch only by the sun's height where my kingdom really is, in this season, and the map's seam makes no difference.
@@ -23,7 +23,7 @@ None.
 - Frost or heat spoils about 2 sacks an hour at the edge of the strip, and a quarter of a sack more for each degree beyond it.
 - A field is reaped on arriving, in any climate. Waiting on it reaps nothing, and crossing its stubble doesn't delay its next crop.
 - The legs are at their slowest after 36 hours of marching, and an hour of rest undoes ten.
-- The herald warns at any hour and latitude, and however low the stores are. A warning takes the place of "In camp", and of the news of a harvest or of the pace.
+- A warning is given even if the stores will give out before its time. It takes the place of "In camp", and of the news of a harvest or of the pace.
 - A barred kingdom is told which way to steer, and then the warning. In frost or heat it's told what it's losing instead, with no further advice.
 - Only a safe kingdom is warned, so in frost or heat nothing follows "Paused".
 - In heat after noon, the herald's advice is to camp for the dusk.

@@ -11,7 +11,7 @@ It's made for a UTF-8 terminal of at least 80 by 24. With fewer than 256 colors,
 |-|-|
 | ↑ ↓, w s, or k j | Move the course a row north or south. `‹` marks the way that the kingdom will take |
 | Space | Camp, or march on. Also →, d or l to camp, and ←, a or h to march |
-| p | Pause. You can still set a course |
+| p | Pause. You can still set a course, and see whether it brings a warning |
 | c | Open the chronicle, where ↑ and ↓ choose a lap |
 | r, n | After a reign, begin again on the same planet or a new one |
 | ?, q | Help, quit |
@@ -23,6 +23,14 @@ It's made for a UTF-8 terminal of at least 80 by 24. With fewer than 256 colors,
 - Marching tires the legs. In camp they recover, and the people eat half as much.
 - A day takes 43 seconds, and a year has eight days. In summer a pole's noon scorches, and in winter it's frozen for most of the day.
 
+## The herald's warning
+While you're safe, the herald warns just when frost or heat would come within two hours if you pressed no more keys. It follows your real march, with its turns, its tiring legs and any stand at a barrier, or your stay in camp. Two hours pass in under four seconds.
+
+    Heat in 1:20.
+    Frost in 0:45. Camp.
+
+The time runs until the first minute that would spoil something. "Camp." on the march, or "March on." in camp, is added if that one order would keep you safe through that minute. If there's neither, try another course. The warning also follows "Paused", so you can stop the clock and steer until it goes away.
+
 ## What's proved
 - Each minute the stores gain the harvest that's due, and lose only that minute's food and what the sun spoils. Something spoils exactly when the sun, at the kingdom's place and time, is outside the safe strip. During a step, that place is as far between the two cells as the step has gone. The sun's height is the same on each side of the seam.
 - Stepping on a field yields its whole stock if it hasn't yielded in the last 24 hours, and otherwise nothing. No other row's fields are as rich as the equator's.
@@ -30,7 +38,8 @@ It's made for a UTF-8 terminal of at least 80 by 24. With fewer than 256 colors,
 - Less than 16° from the equator, the dawn gains on the kingdom in every minute, however fresh the legs. At 64° or beyond, it marches fast enough for a lap in 18 hours, however tired they are, and the ice at 72° is open all the way around.
 - Time runs until the stores are empty, and then neither a minute nor an order changes anything. The passing of time opens the chronicle then, and not before.
 - The chronicle gains each cell that the kingdom reaches, with the sacks reaped there. It counts each minute once, and as rest, frost or heat just when it was. It never rewrites its route or an earlier step's figures, and splits into laps at the seam with nothing left out.
-- Four choices behind the screens are right: a field's look is what it would yield now, the way ahead follows the rule that the walk does, a barred kingdom is told just the sides that are open, and the sun's needle is on a mark of the true climate.
+- If you're safe and give no more orders, something first spoils at just the minute of the herald's forecast, and by the frost or heat that it named, unless the reign ends first. If it forecasts nothing, nothing spoils for two hours. When it finds that camping or marching on would keep you safe through that minute, that's true.
+- Five choices behind the screens are right: a field's look is what it would yield now, the way ahead follows the rule that the walk does, a barred kingdom is told just the sides that are open, the sun's needle is on a mark of the true climate, and the sun's figure is a safe one just when the kingdom is safe.
 
 ## Where the proofs stop
 - They take the sun's height as given, since it's worked out in floats. Every height is checked at run time to be within a right angle.
@@ -42,7 +51,8 @@ It's made for a UTF-8 terminal of at least 80 by 24. With fewer than 256 colors,
 - The sun's height is compared with a separate model of a tilted globe, the stores with a plain ledger, and the time of every step on one planet with a table.
 - The map is compared, character by character, with the land and the light at each place, in every season and across the seam. The strip is checked to show without color, and in 256 colors.
 - The chronicle's page, with its route, marks and figures, is compared with a separate diary of the reign.
-- The gauges, the herald, the keys and the command line are tried on a simulated terminal, and the warning of night is compared with a real march. One script plays the built program.
+- The gauges, the herald, the keys and the command line are tried on a simulated terminal. One script plays the built program.
+- The words of a warning, and that its advice is given whenever it would work, are compared with reigns that are played on from random places and times. The advice to camp for the dusk or the dawn is followed in every row and season. The herald's lines are measured against 80 columns.
 - A planet is checked as it's made for a way from all open ground to both poles. That check is tested against a separate search.
 - The tropics have the most to reap. A robot plays whole reigns to check that harvesting them beats hiding at a pole.
 
@@ -52,6 +62,7 @@ It's made for a UTF-8 terminal of at least 80 by 24. With fewer than 256 colors,
 | sky, globe, planet | The sun and seasons, the wrapping grid, and the land |
 | legs, kingdom, fields, upkeep, chronicle | One part of the rules each |
 | reign | One game, a minute at a time |
+| forecast, proofs/forecast | The frost or heat that's coming, and the proof that it comes |
 | app, view | The pages and the keys |
 | map_view, gauges, chronicle_view, words | What the pages show |
 | main | The command line and the terminal |
