@@ -1,6 +1,7 @@
 # Notes
 ## Open questions
-- **Should the herald always say to camp in heat after noon?** It does today, and camping always ends that heat by sunset. But on the summer ice in the first hour after noon, marching back through the noon is quicker: five minutes after midsummer's noon at 72°N, it takes 2:45, and camping takes 4:30. The alternative is to advise whichever ends the heat sooner.
+- **Should plain `dawn` mention a damaged file?** Such a file can't say when it was saved, so plain `dawn` passes over it in silence, and takes up the latest reign that it can read. `dawn --annals` and `dawn PLANET` name it. The alternative is to refuse until the file is dealt with.
+- **Should q after a reign ask "Can't save. Quit anyway?"** The ticket gives that question to y alone. So if a finished reign couldn't be saved, q tries again and quits at once, with the reason and exit status 1.
 
 ## Rules that must always hold
 1. I freeze or scorch only by the sun's height where my kingdom really is, in this season, and the map's seam makes no difference.
@@ -11,6 +12,9 @@
 6. The chronicle shows the route that I really walked, lap by lap.
 7. If I touch no key after a warning, that frost or heat comes at just the minute it gave, unless my reign ends first.
 8. If I'm safe and there's no warning, I can touch no key for two hours and nothing spoils.
+9. A reign that I put down and take up again goes on exactly as if I had only paused.
+10. The annals hold my five best finished reigns on each planet, each once, with the route that I really walked.
+11. No crash, failed save or second window costs me anything that was already saved.
 
 ## Other rules
 - The map runs from 72°N to 72°S in 19 rows, and around in 48 columns. Its top and bottom rows are open ice with no fields, and the kingdom can't go beyond them.
@@ -26,9 +30,17 @@
 - A warning is given even if the stores will give out before its time. It takes the place of "In camp", and of the news of a harvest or of the pace.
 - A barred kingdom is told which way to steer, and then the warning. In frost or heat it's told what it's losing instead, with no further advice.
 - Only a safe kingdom is warned, so in frost or heat nothing follows "Paused".
-- In heat after noon, the herald's advice is to camp for the dusk.
+- In heat after noon, the herald's advice is to camp for the dusk, even where marching on would be quicker. Advice need only work.
+- The herald is bold just when it warns, or the kingdom is freezing, scorching or barred.
 - The sun's gauge gives the nearest degree, but at least 29° above in heat, and at least 11° below in frost.
 - Each of the herald's lines fits in 80 columns, and so does "Paused" with its warning.
 - A lap runs from the seam to the seam, however long it takes.
-- Time stands still in the help, in the chronicle and at the question that q asks during a reign.
-- Nothing is saved. Quitting with q prints the planet's number and the present reign's totals, if that reign has begun. Ctrl-C prints nothing, and r or n discards the last chronicle without asking.
+- Time stands still in the help, in the chronicle, in the annals and at the questions that q asks during a reign.
+- Quitting with q prints the planet's number and the present reign's totals, if that reign has begun. "Saved." follows only if it's unfinished and everything was saved. Ctrl-C and signals print nothing, unless the save fails, and then the exit status is 1.
+- Giving a reign up is saved at once, so a crash doesn't bring it back.
+- "The one saved last" goes by the computer's clock. If that planet is open in another window, plain `dawn` is refused. With none to take up, it draws a planet as `--new` does, and that's never one that's open in another window.
+- A chronicle in the annals opens at its last lap, and isn't called a new best. The annals have no key that leads straight to the map, but q works there.
+- A title that wouldn't fit in 80 columns, for a very long planet number, leaves out "The Chronicle of".
+- A finished reign that couldn't be saved is tried again with each later save, even after n. Its planet stays open in that window until then.
+- A save is never made over a file that was damaged, or saved by another window, since this window read it. That counts as a failed save.
+- A planet's file that's there but can't be read is refused as a damaged one is. `--annals` doesn't say "No reigns yet." if it met either.
