@@ -120,7 +120,9 @@ fn needle_mark(height: sky.Height) -> Int {
 // Says the most pressing thing.
 pub fn herald(game: Reign) {
   climate = sky.climate(game.sun_height())
-  is_urgent = climate is not :mild or game.realm.is_barred(game.world)
+  is_urgent = climate is not :mild
+    or game.realm.is_barred(game.world)
+    or forecast.coming_harm(game) is not none
   ui.label(news(game), style: Style { color: climate_color(climate), bold: is_urgent })
 }
 

@@ -166,7 +166,7 @@ test "the stores' bar turns red below half a day's food" {
   expect runs.first_where(run => run.text.starts_with("■"))?.style.color == climate_color(climate)
 }
 
-test "the herald is bold just when the kingdom is freezing, scorching or barred" {
+test "the herald is bold when the kingdom is freezing, scorching or barred, and not when it's calm" {
   (column, row, hour, is_bold) =
     each((0, 5, 0, false), (0, 5, 6, true), (0, 5, 18, true), (32, 4, 16, true))
   game = reign_at(Cell { column, row }, hour * 60)
@@ -295,6 +295,13 @@ test "the herald warns of any frost or heat within two hours, with any order tha
     warning = due_warning(game) else continue
     is_barred = game.realm.is_barred(game.world)
     expect news(game) == if is_barred { "{barred_words(game)} {warning}" } else { warning }
+  }
+}
+
+test "a safe kingdom's herald is bold just when it warns, or the way is barred" (seed: u32) {
+  for game in safe_reigns(seed) {
+    is_bold = first_spoiling(game) is not none or game.realm.is_barred(game.world)
+    expect frame_of(:herald, game).runs()[0][0].style.bold == is_bold
   }
 }
 
