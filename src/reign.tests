@@ -18,6 +18,14 @@ pub fn reign_at(
 
 pub fn with_stores(game: Reign, stores: Size) -> Reign { Reign { ..game, stores } }
 
+// Returns a finished reign of one step, from the seam in this row, for the tests of the annals.
+pub fn fallen(time: Minute, sacks: Sacks, row: globe.Row = 0) -> Reign {
+  cell = Cell { column: 1, row: 0 }
+  var record = Chronicle.new(Cell { column: 0, row })
+  record.note_arrival(cell, sacks)
+  Reign { ..reign_at(cell, time, stores: 0), record }
+}
+
 fn Reign.cost_of_minute(edit self) -> Int {
   before = @stores
   @pass_minute()
