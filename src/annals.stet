@@ -1,4 +1,5 @@
 // The best finished reigns on one planet, with their whole chronicles.
+import bytes { Bytes }
 import ./reign { Reign }
 
 const places = 5
@@ -7,9 +8,12 @@ const places = 5
 pub type Annals { pub readonly reigns: List<Frozen<Reign>> = [] }
   claim @reigns.size <= 5
   claim every kept in @reigns { kept.is_over() }
+  // allow(slow-guard): there are at most five.
   claim every later in 0..@reigns.size {
     every earlier in 0..later { not outranks(@reigns[later].value, @reigns[earlier].value) }
   }
+
+pub Annals is Bytes
 
 pub fn Annals.new() -> Annals { Annals {} }
 

@@ -1,4 +1,5 @@
 // The record of a reign: each cell that the kingdom reached, and how it fared from there.
+import bytes { Bytes }
 import ./fields { Sacks }
 import ./globe { Cell, columns }
 import ./sky { Climate }
@@ -17,6 +18,8 @@ pub type Chronicle { pub readonly entries: List<Entry> }
   claim @entries.size > 0
   // Every lap starts at the seam, and has one entry for each column.
   claim every at in 0..@entries.size { @entries[at].cell.column == at % columns }
+
+pub Chronicle is Bytes
 
 pub fn Chronicle.new(start: Cell) -> Chronicle {
   require start.column == 0

@@ -1,4 +1,5 @@
 // What the fields hold, and when they grow back.
+import bytes { Bytes }
 import ./globe { Cell, Row }
 import ./sky { Minute, day }
 
@@ -19,6 +20,8 @@ pub proof fn equator_is_richest(row: Row) {
 
 // A field that isn't listed has never been reaped.
 pub type Fields { pub readonly reaped_at: Map<Cell, Minute> }
+
+pub Fields is Bytes
 
 pub fn Fields.new() -> Fields { Fields { reaped_at: Map() } }
 

@@ -1,4 +1,5 @@
 // The kingdom on its legs: where it is, where it's steered, and how it walks.
+import bytes { Bytes }
 import ./globe { Cell, Row }
 import ./legs { Vigor }
 import ./planet { Planet }
@@ -18,6 +19,8 @@ pub type Kingdom {
 }
   claim if @stride is some(stride) { is_one_step_west(@cell, stride.to) }
   claim if @stride is some(stride) { legs.is_fair_time(@cell.row, stride.to.row, stride.minutes) }
+
+pub Kingdom is Bytes
 
 pub spec fn is_one_step_west(from: Cell, to: Cell) -> Bool {
   to.column == (from.column + 1) % globe.columns and -1 <= to.row - from.row <= 1

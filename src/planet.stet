@@ -1,4 +1,5 @@
 // The land: where the mountains, seas and fields are. It's made from a seed, and never changes.
+import bytes { Bytes }
 import random
 import ./globe { Cell, Column, Heading, Row, columns, rows }
 
@@ -21,6 +22,8 @@ pub type Planet { land: Land }
   claim has_no_dead_end(@land)
   // There's always a short lap to be had, around either pole.
   claim has_icy_poles(@land)
+
+pub Planet is Bytes
 
 spec fn has_icy_poles(land: Land) -> Bool {
   every column in 0..48 { land[0][column] is :ice and land[18][column] is :ice }

@@ -1,4 +1,5 @@
 // One game: a kingdom on a planet, a minute at a time. It knows nothing of the screen.
+import bytes { Bytes }
 import ./chronicle { Chronicle, Entry }
 import ./fields { Fields, Sacks }
 import ./globe { Cell }
@@ -24,6 +25,8 @@ pub type Reign {
   claim @record.latest().cell == @realm.cell
   // A barred kingdom has no course left over for the player to undo.
   claim if @realm.is_barred(@world) { @realm.course == @realm.cell.row }
+
+pub Reign is Bytes
 
 pub type Order = steer(Side) | camp | march
 
