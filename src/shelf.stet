@@ -34,6 +34,11 @@ fn folder() -> Path {
 
 fn file_of(planet_number: Int) -> Path { "{folder()}/planet-{planet_number}.reigns" }
 
+// Returns false if the folder can't be looked into.
+pub fn is_file_seen(planet_number: Int) -> Bool {
+  io.exists(file_of(planet_number)) catch _ { false }
+}
+
 // Returns a blank book if the planet has no file.
 pub fn read(planet_number: Int) -> Book {
   file = file_of(planet_number)

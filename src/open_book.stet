@@ -1,0 +1,57 @@
+// A planet's book as one window has it open, and the rule for saving it over the planet's file.
+import ./book { Book }
+import ./shelf { Problem }
+
+pub type OpenBook {
+  pub book: Book,
+  // What this window last knew the file to hold. After a failed write, it may be either of two.
+  on_disk: List<Book>,
+}
+
+// If nothing can be written, the planet opens without its lock, and each save tries for that again.
+pub fn OpenBook.open(planet_number: Int) -> OpenBook {
+  is_locked = try_to_lock(planet_number)
+  book = shelf.read(planet_number) catch problem {
+    if is_locked or shelf.is_file_seen(planet_number) { fail problem }
+    Book.new(planet_number)
+  }
+
+  OpenBook { book, on_disk: [book] }
+}
+
+// Fails only if another window has the lock.
+fn try_to_lock(planet_number: Int) -> Bool {
+  shelf.lock(planet_number) catch problem {
+    if problem is :in_use(_) { fail problem }
+    return false
+  }
+
+  true
+}
+
+pub fn OpenBook.is_saved(self) -> Bool { @on_disk == [@book] }
+
+pub fn OpenBook.save(edit self) {
+  // A file is only replaced under its lock, and only if it holds what this window read or wrote.
+  claim before shelf.write(written) {
+    shelf.lock(written.planet_number) returned _
+      and last shelf.read(written.planet_number) returned found
+      and (found.is_blank() or (old @on_disk).has(found))
+  }
+
+  // The book counts as saved only once it has been written.
+  claim identical(@book, old @book)
+  claim if (old self).is_saved() { succeeds } else { succeeds == shelf.write(@book) returned _ }
+  claim succeeds == @is_saved()
+
+  if @is_saved() { return }
+  shelf.lock(@book.planet_number)
+
+  // Another window may have been here while this one had no lock.
+  found = shelf.read(@book.planet_number)
+  if not found.is_blank() and not @on_disk.has(found) { fail Problem.changed(@book.planet_number) }
+
+  @on_disk = [found, @book]
+  shelf.write(@book)
+  @on_disk = [@book]
+}
