@@ -19,6 +19,22 @@ pub fn OpenBook.open(planet_number: Int) -> OpenBook {
   OpenBook { book, on_disk: [book] }
 }
 
+// Opens a random planet on which nothing is kept, and that no other window has open.
+pub fn OpenBook.open_blank(except: [Int] = []) -> OpenBook {
+  claim result.book.is_blank() and not except.has(result.book.planet_number)
+
+  // The number is short enough to pass on to a friend. The range grows in case they're all taken.
+  var range = 100_000
+  loop {
+    planet_number = Random.below(range)
+    range += 1
+    if except.has(planet_number) or shelf.is_file_seen(planet_number) { continue }
+    _ = try_to_lock(planet_number) catch _ { continue }
+    book = Book.new(planet_number)
+    return OpenBook { book, on_disk: [book] }
+  }
+}
+
 // Fails only if another window has the lock.
 fn try_to_lock(planet_number: Int) -> Bool {
   shelf.lock(planet_number) catch problem {

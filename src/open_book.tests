@@ -79,3 +79,14 @@ test "with no state folder named, a planet opens but can't be saved" {
   var opened = with_reign_of(10)
   expect opened.save() fails :no_folder
 }
+
+test "a random planet isn't one that's kept, damaged, open elsewhere or ruled out" {
+  Fs.files[first_file] = used_book().encode()
+  Fs.files["/state/dawn/planet-2.reigns"] = []
+  _ = OpenBook.open(3)
+  with Locks = HeldLocks.new() {
+    for drawn in 1..=5 { Random.below.answer_next(drawn) }
+    expect OpenBook.open_blank(except: [4]).book == Book.new(5)
+    expect Locks.has(5)
+  }
+}
