@@ -1,29 +1,58 @@
 // The state of the interface, and what the player can do to it.
+import ./open_book { OpenBook }
 import ./planet { Planet }
 import ./reign { Reign }
+import ./shelf { Problem }
 
 // Time passes only on the map, and only while it isn't paused. The chronicle's page has the lap
 // that's selected.
 pub type Page = help | map | chronicle(Size)
 
 pub data App {
-  planet_number: Int,
+  kept: OpenBook,
   game: Reign,
   page: Page = :help,
   is_paused: Bool = false,
   is_confirming_quit: Bool = false,
+  // Why the last save failed, until one succeeds.
+  save_failure: Problem? = none,
 }
 
-// A random planet's number is short enough to pass on to a friend.
-pub fn random_planet_number() -> Int { Random.below(100_000) }
+// Takes up the planet's unfinished reign, if it has one.
+pub fn App.new(take kept: OpenBook) -> App {
+  claim if (old kept).book.unfinished is some(unfinished) {
+    identical(result.game, unfinished.game.value) and result.page is :map and result.is_paused
+  } else {
+    result.game.time == 0 and result.page is :help
+  }
 
-pub fn App.new(planet_number: Int) -> App {
-  App { planet_number, game: Reign.new(Planet.new(planet_number)) }
+  if kept.book.unfinished is some(unfinished) {
+    return App { game: unfinished.game.value, kept, page: :map, is_paused: true }
+  }
+
+  App { game: Reign.new(Planet.new(kept.book.planet_number)), kept }
 }
+
+pub fn App.planet_number(self) -> Int { @kept.book.planet_number }
 
 // A later reign skips the help, but waits until the player is ready.
-pub fn App.begin_again(edit self, planet_number: Int) {
-  self = App { ..App.new(planet_number), page: :map, is_paused: true }
+pub fn App.begin_again(edit self) {
+  @game = Reign.new(Planet.new(@planet_number()))
+  @page = :map
+  @is_paused = true
+}
+
+pub fn App.give_up(edit self) {
+  @kept.book.give_up()
+  @begin_again()
+  @save()
+}
+
+pub fn App.move_to_new_planet(edit self) {
+  left = @planet_number()
+  @kept = OpenBook.open_blank(except: [left])
+  shelf.unlock(left)
+  @begin_again()
 }
 
 pub fn App.is_running(self) -> Bool { @page is :map and not @is_paused and not @is_confirming_quit }
@@ -38,6 +67,27 @@ pub fn App.pass_minutes(edit self, minutes: Size) {
     @page == old @page and @game.time == old @game.time + minutes
   }
 
-  for _ in 0..minutes { @game.pass_minute() }
+  for _ in 0..minutes { @pass_minute() }
   if @game.is_over() { @open_chronicle() }
+}
+
+fn App.pass_minute(edit self) {
+  if @game.is_over() { return }
+  @game.pass_minute()
+  if @game.is_over() {
+    _ = @kept.book.finish(@game)
+    @save()
+  }
+}
+
+pub fn App.save(edit self) {
+  @kept.book.put_down(@game, Clock.now())
+  if @kept.is_saved() { return }
+  @save_failure = none
+  @kept.save() catch problem { @save_failure = problem }
+}
+
+// Returns why something would be lost by leaving now, just after a save.
+pub fn App.reason_unsaved(self) -> Problem? {
+  if @kept.is_saved() { none } else { @save_failure }
 }

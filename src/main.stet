@@ -6,6 +6,8 @@ import terminal
 import extra/term_ui as ui
 import ./app { App }
 import ./chronicle_view
+import ./open_book { OpenBook }
+import ./shelf { HeldLocks, Locks }
 import ./view
 
 // Drive a walking kingdom around a small planet, and keep it in the sunrise.
@@ -38,19 +40,36 @@ fn run_on_screen(edit state: App) -> ui.Ending {
   ending
 }
 
-fn main() -> u8 {
-  options = cli.read<Options>("dawn") catch e { return cli.report(e) }
-  var state = App.new(options.planet else app.random_planet_number())
+fn play(take kept: OpenBook) -> u8 {
+  var state = App.new(kept)
   ending = run_on_screen(edit state) catch e {
     return io.report(1, "dawn: can't use the terminal: {e}")
   }
 
-  if ending is :quit and state.game.time > 0 {
-    Console.print("Planet {state.planet_number}. {chronicle_view.summary(state.game)}")
+  has_totals = ending is :quit and state.game.time > 0
+  if has_totals {
+    Console.print("Planet {state.planet_number()}. {chronicle_view.summary(state.game)}")
+  }
+
+  if state.reason_unsaved() is some(problem) { return io.report(1, "dawn: can't save: {problem}") }
+  if has_totals and not state.game.is_over() {
+    Console.print("Saved. Run dawn {state.planet_number()} to go on.")
   }
 
   match ending {
     :quit => 0
     :interrupted => 130  // as a shell reports Ctrl-C
+  }
+}
+
+fn open_planet(options: Options) -> OpenBook {
+  if options.planet is some(number) { OpenBook.open(number) } else { OpenBook.open_blank() }
+}
+
+fn main() -> u8 {
+  options = cli.read<Options>("dawn") catch e { return cli.report(e) }
+  with Locks = HeldLocks.new() {
+    kept = open_planet(options) catch problem { return io.report(1, "dawn: {problem}") }
+    play(kept)
   }
 }

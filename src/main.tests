@@ -1,9 +1,11 @@
 // These tests run the real main on a fake terminal. Time is simulated, so waiting takes no time.
 import sockets { FakeSignals }
-import system { FakeEnv, FakeLog, FakeStdin, FakeStdout }
+import system { FakeDisk, FakeLog, FakeStdin, FakeStdout }
 import unix { FakeTerminal }
+import ./shelf { env_with_state }
 
-with Env = FakeEnv.new(),
+with Env = env_with_state(),
+  Fs, Disk, FileInfo, FileControl = FakeDisk.new(),
   Log = FakeLog.new(),
   Signals = FakeSignals.new(),
   Stdin = FakeStdin { input: [], stays_open: true },
@@ -27,6 +29,7 @@ test "it plays the planet that's asked for, and names it on quitting" {
   Stdin.after(1s, "\r")
   Stdin.after(2s, "qy")
   expect main() == 0 and Stdout.out.contains("Planet {number}. Reigned for")
+  expect Stdout.out.contains("Saved. Run dawn {number} to go on.")
 }
 
 test "with no number, it plays a random planet" {

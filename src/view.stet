@@ -48,7 +48,7 @@ pub fn show(edit state: App) {
 
   // Q is beside the steering keys, so it asks before it ends a reign.
   if ui.is_pressed(:char('q')) {
-    if state.game.is_over() { ui.quit() } else { state.is_confirming_quit = true }
+    if state.game.is_over() { save_and_quit(edit state) } else { state.is_confirming_quit = true }
   }
 }
 
@@ -101,7 +101,7 @@ fn map_page(edit state: App) {
 fn chronicle_page(edit state: App, lap: Size) {
   is_over = state.game.is_over()
   ending = if is_over { ": the stores have given out" } else { "" }
-  ui.label("The Chronicle of Planet {state.planet_number}{ending}", style: Style { bold: true })
+  ui.label("The Chronicle of Planet {state.planet_number()}{ending}", style: Style { bold: true })
   ui.label(chronicle_view.summary(state.game))
   state.page = :chronicle(chronicle_view.show(state.game, lap))
 
@@ -112,8 +112,8 @@ fn chronicle_page(edit state: App, lap: Size) {
       ("n", "new planet"),
       ("q", "quit"),
     ])
-    if ui.is_pressed(:char('r')) { state.begin_again(state.planet_number) }
-    if ui.is_pressed(:char('n')) { state.begin_again(app.random_planet_number()) }
+    if ui.is_pressed(:char('r')) { state.begin_again() }
+    if ui.is_pressed(:char('n')) { state.move_to_new_planet() }
   } else {
     key_line([("↑↓", "choose a lap"), ("c", "back to the map"), ("q", "quit")])
     if ui.is_pressed(:char('c')) or ui.is_pressed(:escape) { state.page = :map }
@@ -130,17 +130,27 @@ fn help_dialog(edit state: App) {
     }
 
     if ui.is_pressed(:char('q')) {
-      if state.game.time == 0 { ui.quit() } else { state.is_confirming_quit = true }
+      if state.game.time == 0 { save_and_quit(edit state) } else { state.is_confirming_quit = true }
     }
   })
 }
 
 fn quit_dialog(edit state: App) {
-  ui.dialog("quit", "Give up the throne?", width: :fixed(30), () => {
-    key_line([("y", "quit"), ("n", "reign on")])
-    if ui.is_pressed(:char('y')) { ui.quit() }
+  ui.dialog("quit", "Leave the throne?", width: :fixed(60), () => {
+    key_line([("y", "save and quit"), ("n", "reign on"), ("g", "give up, and begin afresh")])
+    if ui.is_pressed(:char('y')) { save_and_quit(edit state) }
+    if ui.is_pressed(:char('g')) {
+      state.is_confirming_quit = false
+      state.give_up()
+    }
+
     if ui.is_pressed(:char('n')) or ui.is_pressed(:escape) { state.is_confirming_quit = false }
   })
+}
+
+fn save_and_quit(edit state: App) {
+  state.save()
+  ui.quit()
 }
 
 fn key_line(keys: [(Str, Str)]) {

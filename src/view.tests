@@ -1,9 +1,16 @@
 // A Session runs the view with no terminal.
+import system { FakeDisk }
 import extra/tui { Frame }
 import ./globe { Cell }
+import ./open_book { OpenBook }
 import ./planet { Planet }
 import ./reign { reign_at }
+import ./shelf { HeldLocks, Locks, env_with_state }
 import ./words
+
+with Env = env_with_state(),
+  Fs, Disk, FileInfo, FileControl = FakeDisk.new(),
+  Locks = HeldLocks.new()
 
 const up = "\x1b[A"
 const down = "\x1b[B"
@@ -13,7 +20,7 @@ const left = "\x1b[D"
 type Player { state: App, session: ui.Session }
 
 fn Player.new(size: (Int, Int) = (80, 24)) -> Player {
-  var player = Player { state: App.new(1), session: ui.Session.new(size) }
+  var player = Player { state: App.new(OpenBook.open(1)), session: ui.Session.new(size) }
   _ = player.frame()
   player.press("\r")
   player
@@ -185,7 +192,7 @@ test "time stands still while paused, in the help and at the question about quit
   (stop, text, resume) = each(
     ("p", "Paused.", "p"),
     ("?", "Your kingdom freezes by night", "\r"),
-    ("q", "Give up the throne?", "n"),
+    ("q", "Leave the throne?", "n"),
   )
   var player = Player.new()
   player.press(stop)
@@ -201,11 +208,11 @@ test "after a reign, r begins another on the same planet and n on a new one" {
   var player = Player.new()
   player.press(key)
   player.skip(3000)
-  expect player.state.planet_number == 1
+  expect player.state.planet_number() == 1
   player.press(key)
   expect player.state.game.time == 0 and player.screen().contains("Paused.")
-  expect (player.state.game.world == App.new(1).game.world) == (key == "r")
-  expect player.state.game.world == Planet.new(player.state.planet_number)
+  expect (player.state.game.world == Planet.new(1)) == (key == "r")
+  expect player.state.game.world == Planet.new(player.state.planet_number())
 }
 
 test "q quits at once when the reign is over" {
@@ -259,12 +266,12 @@ test "a reign with one loaf left isn't treated as over" {
   expect player.screen().contains("the stores have given out")
 }
 
-test "only y gives up a reign, from any page" {
+test "only y quits a reign, from any page" {
   var player = Player.new()
   player.wait(1)
   player.press(each("p", "c", "?"))
   for key in ["q", "q", "\r", " "] { player.press(key) }
-  expect player.screen().contains("Give up the throne?") and not player.session.has_quit()
+  expect player.screen().contains("Leave the throne?") and not player.session.has_quit()
   player.press("y")
   expect player.session.has_quit()
 }
@@ -406,4 +413,44 @@ test "the paused line has the warning's advice, and no warning once the harm has
   player.skip_to(minute)
   player.press("p")
   expect player.herald() == line
+}
+
+test "g gives a saved reign up for good, from any page, and begins afresh" {
+  var player = Player.new()
+  player.skip(100)
+  player.state.save()
+  player.press(each("p", "c", "?"))
+  for key in ["q", "g"] { player.press(key) }
+  expect player.state.game.time == 0 and player.herald() == paused
+  expect shelf.read(1).is_blank() and not player.session.has_quit()
+}
+
+test "a reign that's put down and taken up shows just what a paused one does, then and later" (
+  choices: List<u8>,
+) {
+  var kept_on = Player.new()
+  keys = [up, down, " ", ""]
+  for choice in choices.first_items(6) {
+    kept_on.press(keys[choice % 4])
+    kept_on.skip(1 + choice / 4)
+  }
+
+  kept_on.skip(1)
+  for key in ["p", "q", "y"] { kept_on.press(key) }
+  kept_on.state.is_confirming_quit = false
+  var taken_up = Player.new()
+  expect taken_up.screen() == kept_on.screen()
+  kept_on.skip(3000)
+  taken_up.skip(3000)
+  expect taken_up.state.game == kept_on.state.game
+}
+
+test "n lets go of the planet that it leaves" {
+  var player = Player.new()
+  player.skip(3000)
+  player.press("n")
+  with Locks = HeldLocks.new() {
+    expect OpenBook.open(1).book.annals.reigns.size == 1
+    expect OpenBook.open(player.state.planet_number()) fails :in_use(_)
+  }
 }

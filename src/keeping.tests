@@ -1,0 +1,86 @@
+// These tests run several copies of the program on a simulated machine, one after another or at
+// once. The numbered cases are the owner's.
+import sim
+import extra/tui
+import server/scenarios { HostProcess, start_command, wait }
+import ./main
+
+fn on_machine(state_home: Str = "/state", scene: fn()) {
+  // The cases give exact minutes, so the disk and the terminal take no time.
+  sim.set_max_delay(0ms)
+  scenarios.run(main.main, autostart: false, settings: ["XDG_STATE_HOME={state_home}"], scene)
+}
+
+// The program, running in a terminal of its own.
+data Window { process: HostProcess }
+
+fn Window.new(arguments: Str) -> Window {
+  window = Window { process: start_command(arguments, has_terminal: true) }
+  wait(1s)
+  window
+}
+
+fn Window.screen(self) -> Text {
+  var pane = tui.Pane.new(80, 24, 0)
+  _ = pane.push(@process.terminal_output().bytes)
+  pane.frame(0).text()
+}
+
+fn Window.shows(self, text: Str) -> Bool { @screen().contains(text) }
+
+// Takes a small part of a beat, so no time passes in the game.
+fn Window.press(self, keys: Str) {
+  @process.type_text(keys)
+  wait(10ms)
+}
+
+// Two minutes pass in each beat of 60 ms.
+fn Window.play_for(self, minutes: Int) { wait(60ms * minutes.ceil_div(2)) }
+
+// Returns the exit status, and what's on the terminal once the game's screen has gone.
+fn Window.ending(self) -> (Int?, Text) {
+  status = @process.wait_for_exit(10s)
+  (status, @screen().trim())
+}
+
+// Starts a reign, gives these orders at minute 0, and plays until this minute.
+fn reign_until(minute: Int, planet: Str = "1", orders: Str = "") -> Window {
+  window = Window.new(planet)
+  window.press("\r{orders}")
+  window.play_for(minute)
+  window
+}
+
+fn Window.put_down(self) {
+  @press("qy")
+  expect @ending() is (some(0), printed) and printed.contains("Saved.")
+}
+
+test "case 1: a reign that's put down in the middle of a step goes on as it would have"
+    with scenarios {
+  on_machine(() => {
+    first = reign_until(100)
+    map = first.screen().lines()[..22]
+    first.press("qy")
+    totals = "Planet 1. Reigned for 1 hour: 0 laps walked, 6 sacks reaped."
+    expect first.ending() == (0, "{totals}\nSaved. Run dawn 1 to go on.")
+
+    second = Window.new("1")
+    expect second.shows("Paused.") and second.shows("32°N 27°W") and second.shows("63 sacks")
+    expect second.screen().lines()[..22] == map
+    second.press("p")
+    second.play_for(140)
+    expect second.shows("The way is barred!")
+    second.play_for(770 - 240)
+    expect not second.shows("given out")
+    second.play_for(1)
+    expect second.shows("The Chronicle of Planet 1: the stores have given out")
+    second.press("q")
+    expect second.ending() == (0, "Planet 1. Reigned for 12 hours: 0 laps walked, 9 sacks reaped.")
+
+    third = Window.new("1")
+    expect third.shows("begin the reign") and third.shows("60 sacks")
+    third.press("q")
+    expect third.ending() == (0, "")
+  })
+}
