@@ -3,6 +3,7 @@ import ./open_book { OpenBook }
 import ./planet { Planet }
 import ./reign { Reign }
 import ./shelf { Problem }
+import ./sky
 
 // Time passes only on the map, and only while it isn't paused. The chronicle's page has the lap
 // that's selected.
@@ -74,10 +75,8 @@ pub fn App.pass_minutes(edit self, minutes: Size) {
 fn App.pass_minute(edit self) {
   if @game.is_over() { return }
   @game.pass_minute()
-  if @game.is_over() {
-    _ = @kept.book.finish(@game)
-    @save()
-  }
+  if @game.is_over() { _ = @kept.book.finish(@game) }
+  if @game.is_over() or @game.time % sky.day == 0 { @save() }
 }
 
 pub fn App.save(edit self) {

@@ -1,9 +1,12 @@
 // These tests run several copies of the program on a simulated machine, one after another or at
 // once. The numbered cases are the owner's.
 import sim
+import unix
 import extra/tui
 import server/scenarios { HostProcess, start_command, wait }
 import ./main
+
+const up = "\x1b[A"
 
 fn on_machine(state_home: Str = "/state", scene: fn()) {
   // The cases give exact minutes, so the disk and the terminal take no time.
@@ -82,5 +85,47 @@ test "case 1: a reign that's put down in the middle of a step goes on as it woul
     expect third.shows("begin the reign") and third.shows("60 sacks")
     third.press("q")
     expect third.ending() == (0, "")
+  })
+}
+
+type Interruption = control_c | signal(unix.SignalKind)
+
+fn Window.interrupt(self, how: Interruption) {
+  match how {
+    :control_c => @press("\x03")
+    :signal(kind) => @process.signal(kind)
+  }
+}
+
+test "case 2: Ctrl-C and signals save silently, and g gives the reign up" with scenarios {
+  (how, status) = each((Interruption.control_c, 130), (:signal(:term), 143), (:signal(:hup), 129))
+  on_machine(() => {
+    first = reign_until(100, orders: " ")
+    first.interrupt(how)
+    expect first.ending() == (status, "")
+
+    second = Window.new("1")
+    expect second.shows("Space march")
+    expect second.shows(
+      "Paused. You can set a course, and press p to go on. Heat in 0:30. March on."
+    )
+    second.press("qg")
+    expect second.shows("Paused.") and second.shows("60 sacks")
+    second.press("qy")
+    expect second.ending() == (0, "")
+    expect Window.new("1").shows("begin the reign")
+  })
+}
+
+test "case 3: after a crash, a reign goes on from the start of its day" with scenarios {
+  on_machine(() => {
+    reign_until(1500, orders: up.repeat(5)).interrupt(:signal(:kill))
+    second = Window.new("1")
+    expect second.shows("Paused.") and second.shows("Day 2")
+    second.press("p")
+    second.play_for(1574 - 1440)
+    expect not second.shows("given out")
+    second.play_for(2)
+    expect second.shows("given out")
   })
 }

@@ -30,13 +30,24 @@ fn run_on_screen(edit state: App) -> ui.Ending {
   }
 
   (ending, received) = terminal.full_screen(time_to_stop, screen => with ScreenIo = screen.io() {
-    ui.run(edit state, options, (edit draft, edit provider) => with ui.View = edit provider {
-      view.show(edit draft)
-    })
+    ended = ui.run(
+      edit state,
+      options,
+      (edit draft, edit provider) => with ui.View = edit provider { view.show(edit draft) },
+    )
+
+    // The view saves before it quits. This save comes before the terminal is put back, since a
+    // second Ctrl-C would then kill the program.
+    if ended is :interrupted { as_cleanup(() => state.save()) }
+    ended
   })
 
-  // If a signal stopped the program, it exits by that signal once main has returned.
-  if received is some(signal) { Signals.exit_with_signal(signal) }
+  // If a signal stopped the program, it exits by that signal once main has returned, unless it has
+  // a failed save to report.
+  if received is some(signal) and state.reason_unsaved() is none {
+    Signals.exit_with_signal(signal)
+  }
+
   ending
 }
 

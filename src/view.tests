@@ -454,3 +454,17 @@ test "n lets go of the planet that it leaves" {
     expect OpenBook.open(player.state.planet_number()) fails :in_use(_)
   }
 }
+
+test "a reign is saved at the start of each day, and enters the annals once as it ends" {
+  var player = Player.new()
+  player.press(up.repeat(5))
+  player.skip_to(1439)
+  expect shelf.read(1).is_blank()
+  player.skip_to(1575)
+  expect shelf.read(1).unfinished?.game.time == 1440
+  player.skip(each(1, 2))
+  player.skip(1)
+  player.state.save()
+  book = shelf.read(1)
+  expect book.unfinished is none and book.annals.reigns.map(kept => kept.time) == [1576]
+}
