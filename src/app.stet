@@ -9,12 +9,17 @@ import ./sky
 // that's selected.
 pub type Page = help | map | chronicle(Size)
 
+// What q has led to.
+pub type Question = leave | quit_unsaved
+
 pub data App {
   kept: OpenBook,
+  // The planets that n left before they could be saved. They stay locked until they are.
+  left_behind: List<OpenBook> = [],
   game: Reign,
   page: Page = :help,
   is_paused: Bool = false,
-  is_confirming_quit: Bool = false,
+  question: Question? = none,
   // Why the last save failed, until one succeeds.
   save_failure: Problem? = none,
 }
@@ -41,6 +46,7 @@ pub fn App.begin_again(edit self) {
   @game = Reign.new(Planet.new(@planet_number()))
   @page = :map
   @is_paused = true
+  @question = none
 }
 
 pub fn App.give_up(edit self) {
@@ -50,13 +56,13 @@ pub fn App.give_up(edit self) {
 }
 
 pub fn App.move_to_new_planet(edit self) {
-  left = @planet_number()
-  @kept = OpenBook.open_blank(except: [left])
-  shelf.unlock(left)
+  @left_behind.push(@kept)
+  @kept = OpenBook.open_blank(except: @left_behind.map(left => left.book.planet_number))
+  @close_saved_planets()
   @begin_again()
 }
 
-pub fn App.is_running(self) -> Bool { @page is :map and not @is_paused and not @is_confirming_quit }
+pub fn App.is_running(self) -> Bool { @page is :map and not @is_paused and @question is none }
 
 pub fn App.open_chronicle(edit self) { @page = :chronicle(@game.record.lap_count() - 1) }
 
@@ -80,13 +86,32 @@ fn App.pass_minute(edit self) {
 }
 
 pub fn App.save(edit self) {
+  // Whatever couldn't be saved has a reason to be given.
+  claim @is_all_saved() or @save_failure is not none
+
   @kept.book.put_down(@game, Clock.now())
-  if @kept.is_saved() { return }
+  if @is_all_saved() { return }
+
   @save_failure = none
   @kept.save() catch problem { @save_failure = problem }
+  for edit left in @left_behind {
+    left.save() catch problem { @save_failure = problem }
+  }
+
+  @close_saved_planets()
 }
 
-// Returns why something would be lost by leaving now, just after a save.
+fn App.close_saved_planets(edit self) {
+  for left in @left_behind {
+    if left.is_saved() { shelf.unlock(left.book.planet_number) }
+  }
+
+  @left_behind.retain(left => not left.is_saved())
+}
+
+fn App.is_all_saved(self) -> Bool { @kept.is_saved() and @left_behind.is_empty() }
+
+// Just after a save, this returns why something would be lost by leaving.
 pub fn App.reason_unsaved(self) -> Problem? {
-  if @kept.is_saved() { none } else { @save_failure }
+  if @is_all_saved() { none } else { @save_failure }
 }

@@ -3,7 +3,7 @@
 import sim
 import unix
 import extra/tui
-import server/scenarios { HostProcess, start_command, wait }
+import server/scenarios { HostProcess, read_file_bytes, start_command, wait, write_file }
 import ./main
 
 const up = "\x1b[A"
@@ -127,5 +127,56 @@ test "case 3: after a crash, a reign goes on from the start of its day" with sce
     expect not second.shows("given out")
     second.play_for(2)
     expect second.shows("given out")
+  })
+}
+
+const cant_save = "dawn: can't save: /file/dawn: it isn't a folder"
+
+fn on_machine_that_keeps_nothing(scene: fn()) {
+  on_machine("/file", () => {
+    write_file("/file", "")
+    scene()
+  })
+}
+
+test "case 8: if nothing can be kept, the game plays, and says that it isn't saved" with scenarios {
+  on_machine_that_keeps_nothing(() => {
+    window = reign_until(100)
+    expect not window.shows("not saved")
+    window.press("qy")
+    expect window.shows("Can't save. Quit anyway?")
+    window.press("n")
+    window.play_for(20)
+    expect window.screen().lines()[0].ends_with("not saved")
+    window.press("qyy")
+    totals = "Planet 1. Reigned for 2 hours: 0 laps walked, 6 sacks reaped."
+    expect window.ending() == (1, "{totals}\n{cant_save}")
+    expect window.process.stderr() == "{cant_save}\n"
+  })
+}
+
+test "an interruption that can't save gives the reason" with scenarios {
+  how = each(Interruption.control_c, :signal(:term))
+  on_machine_that_keeps_nothing(() => {
+    window = reign_until(10)
+    window.interrupt(how)
+    expect window.ending() == (1, cant_save)
+  })
+}
+
+test "q after a reign that couldn't be saved gives the reason" with scenarios {
+  on_machine_that_keeps_nothing(() => {
+    window = reign_until(552, orders: " ")
+    window.press("q")
+    totals = "Planet 1. Reigned for 9 hours: 0 laps walked, 0 sacks reaped."
+    expect window.ending() == (1, "{totals}\n{cant_save}")
+  })
+}
+
+test "with nothing to save, it doesn't matter that nothing can be" with scenarios {
+  on_machine_that_keeps_nothing(() => {
+    window = reign_until(10)
+    window.press("qynqgqy")
+    expect window.ending() == (0, "")
   })
 }

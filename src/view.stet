@@ -44,11 +44,15 @@ pub fn show(edit state: App) {
   }
 
   if state.page is :help { help_dialog(edit state) }
-  if state.is_confirming_quit { quit_dialog(edit state) }
+  match state.question {
+    some(:leave) => leave_dialog(edit state)
+    some(:quit_unsaved) => quit_unsaved_dialog(edit state)
+    none => {}
+  }
 
   // Q is beside the steering keys, so it asks before it ends a reign.
   if ui.is_pressed(:char('q')) {
-    if state.game.is_over() { save_and_quit(edit state) } else { state.is_confirming_quit = true }
+    if state.game.is_over() { save_and_quit(edit state) } else { state.question = :leave }
   }
 }
 
@@ -60,8 +64,17 @@ fn centered(width: Size, page: fn()) {
   })
 }
 
+fn top_line(state: App, content: fn()) {
+  ui.row(gap: 1, () => {
+    ui.column(width: :fill, content)
+    if state.save_failure is not none {
+      ui.label("not saved", style: Style { color: gauges.climate_color(:heat), bold: true })
+    }
+  })
+}
+
 fn map_page(edit state: App) {
-  gauges.calendar(state.game)
+  top_line(state, () => gauges.calendar(state.game))
   gauges.stores_and_legs(state.game)
   ui.canvas((edit frame) => map_view.draw(edit frame, state.game))
   gauges.sun(state.game)
@@ -101,7 +114,8 @@ fn map_page(edit state: App) {
 fn chronicle_page(edit state: App, lap: Size) {
   is_over = state.game.is_over()
   ending = if is_over { ": the stores have given out" } else { "" }
-  ui.label("The Chronicle of Planet {state.planet_number()}{ending}", style: Style { bold: true })
+  title = "The Chronicle of Planet {state.planet_number()}{ending}"
+  top_line(state, () => ui.label(title, style: Style { bold: true }))
   ui.label(chronicle_view.summary(state.game))
   state.page = :chronicle(chronicle_view.show(state.game, lap))
 
@@ -130,24 +144,33 @@ fn help_dialog(edit state: App) {
     }
 
     if ui.is_pressed(:char('q')) {
-      if state.game.time == 0 { save_and_quit(edit state) } else { state.is_confirming_quit = true }
+      if state.game.time == 0 { save_and_quit(edit state) } else { state.question = :leave }
     }
   })
 }
 
-fn quit_dialog(edit state: App) {
-  ui.dialog("quit", "Leave the throne?", width: :fixed(60), () => {
+fn leave_dialog(edit state: App) {
+  ui.dialog("leave", "Leave the throne?", width: :fixed(60), () => {
     key_line([("y", "save and quit"), ("n", "reign on"), ("g", "give up, and begin afresh")])
-    if ui.is_pressed(:char('y')) { save_and_quit(edit state) }
-    if ui.is_pressed(:char('g')) {
-      state.is_confirming_quit = false
-      state.give_up()
+    if ui.is_pressed(:char('y')) {
+      state.save()
+      if state.reason_unsaved() is none { ui.quit() } else { state.question = :quit_unsaved }
     }
 
-    if ui.is_pressed(:char('n')) or ui.is_pressed(:escape) { state.is_confirming_quit = false }
+    if ui.is_pressed(:char('n')) or ui.is_pressed(:escape) { state.question = none }
+    if ui.is_pressed(:char('g')) { state.give_up() }
   })
 }
 
+fn quit_unsaved_dialog(edit state: App) {
+  ui.dialog("unsaved", "Can't save. Quit anyway?", width: :fixed(36), () => {
+    key_line([("y", "quit"), ("n", "reign on")])
+    if ui.is_pressed(:char('y')) { save_and_quit(edit state) }
+    if ui.is_pressed(:char('n')) or ui.is_pressed(:escape) { state.question = none }
+  })
+}
+
+// It quits even if the save fails, and main then gives the reason.
 fn save_and_quit(edit state: App) {
   state.save()
   ui.quit()

@@ -437,7 +437,7 @@ test "a reign that's put down and taken up shows just what a paused one does, th
 
   kept_on.skip(1)
   for key in ["p", "q", "y"] { kept_on.press(key) }
-  kept_on.state.is_confirming_quit = false
+  kept_on.state.question = none
   var taken_up = Player.new()
   expect taken_up.screen() == kept_on.screen()
   kept_on.skip(3000)
@@ -467,4 +467,59 @@ test "a reign is saved at the start of each day, and enters the annals once as i
   player.state.save()
   book = shelf.read(1)
   expect book.unfinished is none and book.annals.reigns.map(kept => kept.time) == [1576]
+}
+
+fn Player.top_line(edit self) -> Text { @screen().lines()[0] }
+
+fn fill_disk() { Fs.free_bytes = 0 }
+
+fn free_disk() { Fs.free_bytes = 1_000_000 }
+
+test "after a failed save the game goes on, and says so until a save succeeds" {
+  var player = Player.new()
+  player.press(up.repeat(5))
+  fill_disk()
+  player.skip_to(1439)
+  expect not player.screen().contains("not saved")
+  player.skip_to(1440)
+  expect player.top_line().ends_with("°W not saved") and player.state.is_running()
+  player.press("c")
+  expect player.top_line().ends_with("not saved")
+
+  free_disk()
+  player.skip_to(1576)
+  expect not player.screen().contains("not saved")
+}
+
+test "time stands still at the question about quitting unsaved, and y tries once more" {
+  var player = Player.new()
+  player.wait(1)
+  fill_disk()
+  for key in ["q", "y", "g", "q", "\r"] { player.press(key) }
+  player.wait(5)
+  expect player.screen().contains("Can't save. Quit anyway?") and player.state.game.time == 2
+  expect not player.session.has_quit()
+
+  free_disk()
+  player.press("y")
+  expect player.session.has_quit() and shelf.read(1).unfinished?.game.time == 2
+}
+
+test "a finished reign that couldn't be saved enters with a later save, even after r or n" {
+  var player = Player.new()
+  player.skip(100)
+  player.state.save()
+  fill_disk()
+  player.skip(3000)
+  player.press(each("r", "n"))
+  for key in ["q", "y"] { player.press(key) }
+  expect player.screen().contains("Can't save.") and player.top_line().ends_with("not saved")
+  with Locks = HeldLocks.new() { expect OpenBook.open(1) fails :in_use(1) }
+
+  free_disk()
+  player.press("y")
+  book = shelf.read(1)
+  expect book.unfinished is none and book.annals.reigns.map(kept => kept.time) == [771]
+  expect player.state.reason_unsaved() is none
+  expect Locks.has(1) == (player.state.planet_number() == 1)
 }
