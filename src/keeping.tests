@@ -3,8 +3,11 @@
 import sim
 import unix
 import extra/tui
-import server/scenarios { HostProcess, read_file_bytes, start_command, wait, write_file }
+import server/scenarios {
+  HostProcess, read_file_bytes, run_command, start_command, wait, write_file,
+}
 import ./main
+import ./shelf { first_file }
 
 const up = "\x1b[A"
 
@@ -68,7 +71,7 @@ test "case 1: a reign that's put down in the middle of a step goes on as it woul
     totals = "Planet 1. Reigned for 1 hour: 0 laps walked, 6 sacks reaped."
     expect first.ending() == (0, "{totals}\nSaved. Run dawn 1 to go on.")
 
-    second = Window.new("1")
+    second = Window.new("")
     expect second.shows("Paused.") and second.shows("32°N 27°W") and second.shows("63 sacks")
     expect second.screen().lines()[..22] == map
     second.press("p")
@@ -178,5 +181,72 @@ test "with nothing to save, it doesn't matter that nothing can be" with scenario
     window = reign_until(10)
     window.press("qynqgqy")
     expect window.ending() == (0, "")
+  })
+}
+
+// Opens a reign and puts it down again. Returns the line of totals, which names its planet.
+fn totals_on_opening(arguments: Str) -> Text {
+  window = Window.new(arguments)
+  window.press("qy")
+  window.ending().1.cut('\n').0
+}
+
+const first_totals = "Planet 1. Reigned for 1 hour: 0 laps walked, 6 sacks reaped."
+const second_totals = "Planet 2. Reigned for 1 hour: 0 laps walked, 0 sacks reaped."
+
+test "case 6: a planet is open in one window at a time, and plain dawn takes up the last"
+    with scenarios {
+  on_machine(() => {
+    first = reign_until(100)
+    first.press("p")
+    expect Window.new("1").ending() == (1, "dawn: planet 1 is open in another window")
+    reign_until(100, planet: "2", orders: " ").put_down()
+    first.put_down()
+
+    expect totals_on_opening("") == first_totals
+    expect totals_on_opening("2") == second_totals
+    expect totals_on_opening("") == second_totals
+    _ = Window.new("2")
+    expect Window.new("").ending() == (1, "dawn: planet 2 is open in another window")
+    expect run_command("1 --new").exit_code == 2
+  })
+}
+
+test "plain dawn goes back to an earlier reign once the last has ended" with scenarios {
+  on_machine(() => {
+    reign_until(100).put_down()
+    reign_until(100, planet: "2", orders: " ").put_down()
+    last = Window.new("")
+    last.press("p")
+    last.play_for(1440)
+    last.press("q")
+    expect totals_on_opening("") == first_totals
+  })
+}
+
+test "--new leaves the unfinished reigns for a planet of its own" with scenarios {
+  on_machine(() => {
+    reign_until(100).put_down()
+    window = Window.new("--new")
+    expect window.shows("begin the reign")
+    window.press("\rc")
+    expect window.shows("The Chronicle of Planet ")
+    expect window.screen().lines()[0] != "The Chronicle of Planet 1"
+  })
+}
+
+test "case 7: a damaged file is refused and left alone, and other planets play" with scenarios {
+  is_cut = each(true, false)
+  on_machine(() => {
+    reign_until(100).put_down()
+    reign_until(100, planet: "2", orders: " ").put_down()
+    var damaged = read_file_bytes(first_file) else panic("it wasn't saved")
+    if is_cut { damaged.truncate(damaged.size / 2) } else { damaged[damaged.size - 9] ^= 1 }
+    write_file(first_file, damaged)
+
+    refused = Window.new("1")
+    expect refused.ending().0 == 1 and refused.process.stderr() == "dawn: {first_file} is damaged\n"
+    expect totals_on_opening("2") == second_totals and totals_on_opening("") == second_totals
+    expect read_file_bytes(first_file) == damaged
   })
 }

@@ -11,9 +11,13 @@ import ./shelf { HeldLocks, Locks }
 import ./view
 
 // Drive a walking kingdom around a small planet, and keep it in the sunrise.
+// Plain dawn takes up the reign that was saved last, or else draws a new planet.
+// During a reign, q and then y saves it and quits, and q and then g gives it up.
+// Reigns are kept in $XDG_STATE_HOME/dawn, or else in ~/.local/state/dawn.
 data Options {
-  planet: Int?,  // play on the planet with this number, in place of a random one
-}
+  planet: Int?,  // play on the planet with this number, and take up its unfinished reign
+  new: Bool,     // play on a random planet on which nothing is kept
+} where planet is none or not new, "give only one of PLANET and --new"
 
 Options is cli.Cli { planet as "PLANET" }
 
@@ -74,7 +78,8 @@ fn play(take kept: OpenBook) -> u8 {
 }
 
 fn open_planet(options: Options) -> OpenBook {
-  if options.planet is some(number) { OpenBook.open(number) } else { OpenBook.open_blank() }
+  if options.planet is some(number) { return OpenBook.open(number) }
+  if options.new { OpenBook.open_blank() } else { OpenBook.open_latest() }
 }
 
 fn main() -> u8 {

@@ -19,6 +19,18 @@ pub fn OpenBook.open(planet_number: Int) -> OpenBook {
   OpenBook { book, on_disk: [book] }
 }
 
+// Opens the planet whose unfinished reign was saved last, or else a blank one. A file that can't be
+// read can't say when it was saved, and doesn't stop the others from being played.
+pub fn OpenBook.open_latest() -> OpenBook {
+  var saves = List<(Moment, Int)>()
+  for planet_number in shelf.planets() catch _ { [] } {
+    book = shelf.read(planet_number) catch _ { continue }
+    if book.unfinished is some(unfinished) { saves.push((unfinished.saved_at, planet_number)) }
+  }
+
+  if saves.max() is some((_, latest)) { OpenBook.open(latest) } else { OpenBook.open_blank() }
+}
+
 // Opens a random planet on which nothing is kept, and that no other window has open.
 pub fn OpenBook.open_blank(except: [Int] = []) -> OpenBook {
   claim result.book.is_blank() and not except.has(result.book.planet_number)

@@ -34,6 +34,25 @@ fn folder() -> Path {
 
 fn file_of(planet_number: Int) -> Path { "{folder()}/planet-{planet_number}.reigns" }
 
+// Returns the numbers of the planets that have a file, from the lowest.
+pub fn planets() -> List<Int> {
+  dir = folder() catch _ { return [] }
+  names = io.list_names(dir) catch e {
+    if e.reason is :missing | :not_folder { return [] }
+    fail Problem.failed(e)
+  }
+
+  names
+    .filter_map(name => {
+      digits = try (try name.strip_prefix("planet-")).strip_suffix(".reigns")
+      number = try digits.to_int()
+
+      // A stray copy such as planet-01.reigns isn't planet 1's file.
+      if digits == "{number}" { number } else { none }
+    })
+    .sorted()
+}
+
 // Returns false if the folder can't be looked into.
 pub fn is_file_seen(planet_number: Int) -> Bool {
   io.exists(file_of(planet_number)) catch _ { false }

@@ -47,3 +47,14 @@ test "a planet is locked by one window at a time" {
   unlock(1)
   with Locks = HeldLocks.new() { lock(1) }
 }
+
+test "planets are listed by number, and other files are ignored" {
+  expect planets().is_empty()
+  for name in [
+    "10.reigns", "2.reigns", "-3.reigns", "02.reigns", "+2.reigns", "4.lock", "x.reigns",
+  ] {
+    Fs.files["/state/dawn/planet-{name}"] = []
+  }
+
+  expect planets() == [-3, 2, 10]
+}
