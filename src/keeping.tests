@@ -4,7 +4,7 @@ import sim
 import unix
 import extra/tui
 import server/scenarios {
-  HostProcess, read_file_bytes, run_command, start_command, wait, write_file,
+  CommandResult, HostProcess, read_file_bytes, run_command, start_command, wait, write_file,
 }
 import ./main
 import ./shelf { first_file }
@@ -55,6 +55,12 @@ fn reign_until(minute: Int, planet: Str = "1", orders: Str = "") -> Window {
   window.press("\r{orders}")
   window.play_for(minute)
   window
+}
+
+fn printed_annals() -> List<Text> {
+  printed = run_command("--annals")
+  expect printed.exit_code == 0 and printed.stderr == ""
+  printed.stdout.lines().map(line => "{line}")
 }
 
 fn Window.put_down(self) {
@@ -116,7 +122,7 @@ test "case 2: Ctrl-C and signals save silently, and g gives the reign up" with s
     expect second.shows("Paused.") and second.shows("60 sacks")
     second.press("qy")
     expect second.ending() == (0, "")
-    expect Window.new("1").shows("begin the reign")
+    expect printed_annals() == ["No reigns yet."]
   })
 }
 
@@ -130,6 +136,9 @@ test "case 3: after a crash, a reign goes on from the start of its day" with sce
     expect not second.shows("given out")
     second.play_for(2)
     expect second.shows("given out")
+    second.interrupt(:signal(:kill))
+    expect printed_annals()
+      == ["Planet 1, no. 1. Reigned for 1 day and 2 hours: 2 laps walked, 1 sack reaped."]
   })
 }
 
@@ -180,7 +189,7 @@ test "with nothing to save, it doesn't matter that nothing can be" with scenario
   on_machine_that_keeps_nothing(() => {
     window = reign_until(10)
     window.press("qynqgqy")
-    expect window.ending() == (0, "")
+    expect window.ending() == (0, "") and printed_annals() == ["No reigns yet."]
   })
 }
 
@@ -208,7 +217,10 @@ test "case 6: a planet is open in one window at a time, and plain dawn takes up 
     expect totals_on_opening("") == second_totals
     _ = Window.new("2")
     expect Window.new("").ending() == (1, "dawn: planet 2 is open in another window")
-    expect run_command("1 --new").exit_code == 2
+    expect printed_annals().size == 2
+    for arguments in ["1 --new", "1 --annals", "--new --annals", "1 --new --annals"] {
+      expect run_command(arguments).exit_code == 2
+    }
   })
 }
 
@@ -247,6 +259,43 @@ test "case 7: a damaged file is refused and left alone, and other planets play" 
     refused = Window.new("1")
     expect refused.ending().0 == 1 and refused.process.stderr() == "dawn: {first_file} is damaged\n"
     expect totals_on_opening("2") == second_totals and totals_on_opening("") == second_totals
+    expect run_command("--annals") == CommandResult {
+      exit_code: 1,
+      stdout: "Planet 2, unfinished. Reigned for 1 hour: 0 laps walked, 0 sacks reaped.\n",
+      stderr: "dawn: {first_file} is damaged\n",
+    }
+
     expect read_file_bytes(first_file) == damaged
+  })
+}
+
+// After a reign, begins another with these orders at minute 0, and plays until this minute.
+fn Window.reign_again(self, minute: Int, orders: Str) {
+  @press("r{orders}p")
+  @play_for(minute)
+}
+
+test "case 5: --annals prints every reign, by planet and then by rank" with scenarios {
+  on_machine(() => {
+    tenth = reign_until(552, planet: "10", orders: " ")
+    tenth.reign_again(552, orders: " ")
+    tenth.press("q")
+    second = reign_until(1035, planet: "2")
+    second.reign_again(100, orders: " ")
+    second.put_down()
+    expect printed_annals() == [
+      "Planet 2, no. 1. Reigned for 17 hours: 0 laps walked, 18 sacks reaped.",
+      "Planet 2, unfinished. Reigned for 1 hour: 0 laps walked, 0 sacks reaped.",
+      "Planet 10, no. 1. Reigned for 9 hours: 0 laps walked, 0 sacks reaped.",
+      "Planet 10, no. 2. Reigned for 9 hours: 0 laps walked, 0 sacks reaped.",
+    ]
+  })
+}
+
+test "--annals doesn't say that there are no reigns if it met a damaged file" with scenarios {
+  on_machine(() => {
+    write_file(first_file, "")
+    expect run_command("--annals")
+      == CommandResult { exit_code: 1, stderr: "dawn: {first_file} is damaged\n" }
   })
 }

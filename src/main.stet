@@ -17,7 +17,10 @@ import ./view
 data Options {
   planet: Int?,  // play on the planet with this number, and take up its unfinished reign
   new: Bool,     // play on a random planet on which nothing is kept
-} where planet is none or not new, "give only one of PLANET and --new"
+  annals: Bool,  // print every reign that's kept, and change nothing
+}
+  where [planet is not none, new, annals].count(is_given => is_given) <= 1,
+    "give only one of PLANET, --new and --annals"
 
 Options is cli.Cli { planet as "PLANET" }
 
@@ -82,8 +85,36 @@ fn open_planet(options: Options) -> OpenBook {
   if options.new { OpenBook.open_blank() } else { OpenBook.open_latest() }
 }
 
+// A save replaces a file all at once, so this needs no lock.
+fn print_annals() -> u8 {
+  claim never uses files except [files.read]
+
+  planets = shelf.planets() catch problem { return io.report(1, "dawn: {problem}") }
+  var status: u8 = 0, is_any_kept = false
+  for number in planets {
+    book = shelf.read(number) catch problem {
+      status = io.report(1, "dawn: {problem}")
+      continue
+    }
+
+    if not book.is_blank() { is_any_kept = true }
+    for place, kept in book.annals.reigns {
+      Console.print("Planet {number}, no. {place + 1}. {chronicle_view.summary(kept.value)}")
+    }
+
+    if book.unfinished is some(unfinished) {
+      Console.print("Planet {number}, unfinished. {chronicle_view.summary(unfinished.game.value)}")
+    }
+  }
+
+  if status == 0 and not is_any_kept { Console.print("No reigns yet.") }
+  status
+}
+
 fn main() -> u8 {
   options = cli.read<Options>("dawn") catch e { return cli.report(e) }
+  if options.annals { return print_annals() }
+
   with Locks = HeldLocks.new() {
     kept = open_planet(options) catch problem { return io.report(1, "dawn: {problem}") }
     play(kept)
