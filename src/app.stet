@@ -5,9 +5,12 @@ import ./reign { Reign }
 import ./shelf { Problem }
 import ./sky
 
-// Time passes only on the map, and only while it isn't paused. The chronicle's page has the lap
+// Time passes only on the map, and only while it isn't paused. A chronicle's page has the lap
 // that's selected.
-pub type Page = help | map | chronicle(Size)
+pub type Page = help | map | chronicle(Size) | annals(Bookmark) | past_chronicle(Bookmark, Size)
+
+// The place that's selected in the annals, and the lap to go back to in the present chronicle.
+pub data Bookmark { place: Size, present_lap: Size }
 
 // What q has led to.
 pub type Question = leave | quit_unsaved

@@ -299,3 +299,61 @@ test "--annals doesn't say that there are no reigns if it met a damaged file" wi
       == CommandResult { exit_code: 1, stderr: "dawn: {first_file} is damaged\n" }
   })
 }
+
+const escape = "\x1b"
+
+// Returns the map, the list and the story of each of three laps, from the last to the first.
+fn Window.read_laps(self) -> List<Text> {
+  List.filled_by(3, _ => {
+    page = @screen().lines()[1..23].join("\n")
+    @press(up)
+    page
+  })
+}
+
+test "case 4: the annals keep the five best, with their whole chronicles" with scenarios {
+  set_time_limit(120s)
+  on_machine(() => {
+    first = reign_until(771)
+    var best_laps = List<Text>()
+    for (orders, minutes) in [
+      (" ", 552),
+      ("wwwww", 1576),
+      ("ssss", 1231),
+      ("ww", 1093),
+      ("w", 975),
+    ] {
+      first.reign_again(minutes, orders)
+      expect first.shows("given out")
+      if minutes == 1576 { best_laps = first.read_laps() }
+    }
+
+    first.press("q")
+    second = Window.new("1")
+    second.press("\rc")
+    present = second.screen()
+    second.press("b")
+    expect second.screen().lines()[..7].map(line => line.trim()) == [
+      "The Annals of Planet 1",
+      "",
+      "1. Reigned for 1 day and 2 hours: 2 laps walked, 1 sack reaped.",
+      "2. Reigned for 20 hours: 0 laps walked, 50 sacks reaped.",
+      "3. Reigned for 18 hours: 0 laps walked, 8 sacks reaped.",
+      "4. Reigned for 16 hours: 0 laps walked, 6 sacks reaped.",
+      "5. Reigned for 12 hours: 0 laps walked, 9 sacks reaped.",
+    ]
+    expect not second.shows("6. ")
+
+    second.press("\r")
+    expect second.shows("9:40") and second.shows("8:48") and second.shows("7:48")
+    expect second.read_laps() == best_laps and best_laps[2].contains("Lap 1 began")
+    for _ in 0..2 {
+      second.press(escape)
+      wait(1s)
+    }
+
+    expect second.screen() == present
+    second.press("c")
+    expect second.shows("32°N 0°W") and second.shows("60 sacks")
+  })
+}

@@ -1,12 +1,12 @@
 // What the screen shows, and what each key does.
 import extra/term_ui as ui
 import extra/tui { Key, Run, Style }
-import ./app { App }
+import ./app { App, Bookmark }
 import ./chronicle_view
 import ./gauges
 import ./globe
 import ./map_view
-import ./reign { Order }
+import ./reign { Order, Reign }
 
 // A day takes 43 seconds.
 const beat = 60ms
@@ -41,6 +41,9 @@ pub fn show(edit state: App) {
   match state.page {
     :help | :map => centered(map_view.planet_width, () => map_page(edit state))
     :chronicle(lap) => centered(chronicle_view.widest, () => chronicle_page(edit state, lap))
+    :annals(bookmark) => centered(chronicle_view.widest, () => annals_page(edit state, bookmark))
+    :past_chronicle(bookmark, lap) =>
+      centered(chronicle_view.widest, () => { past_chronicle_page(edit state, bookmark, lap) })
   }
 
   if state.page is :help { help_dialog(edit state) }
@@ -111,33 +114,92 @@ fn map_page(edit state: App) {
   if ui.is_pressed(:char('?')) { state.page = :help }
 }
 
-fn chronicle_page(edit state: App, lap: Size) {
-  is_over = state.game.is_over()
-  ending = if is_over { ": the stores have given out" } else { "" }
+// Draws all but the keys, and returns the lap that's now selected.
+fn show_chronicle(state: App, game: Reign, lap: Size) -> Size {
+  ending = if game.is_over() { ": the stores have given out" } else { "" }
   title = "The Chronicle of Planet {state.planet_number()}{ending}"
   top_line(state, () => ui.label(title, style: Style { bold: true }))
-  ui.label(chronicle_view.summary(state.game))
-  state.page = :chronicle(chronicle_view.show(state.game, lap))
+  ui.label(chronicle_view.summary(game))
+  chronicle_view.show(game, lap)
+}
 
-  if is_over {
+fn chronicle_page(edit state: App, lap: Size) {
+  state.page = :chronicle(show_chronicle(state, state.game, lap))
+  if ui.is_pressed(:char('b')) {
+    state.page = :annals(Bookmark { place: 0, present_lap: lap })
+  }
+
+  if state.game.is_over() {
     key_line([
       ("↑↓", "choose a lap"),
       ("r", "reign here again"),
       ("n", "new planet"),
+      ("b", "best reigns"),
       ("q", "quit"),
     ])
     if ui.is_pressed(:char('r')) { state.begin_again() }
     if ui.is_pressed(:char('n')) { state.move_to_new_planet() }
   } else {
-    key_line([("↑↓", "choose a lap"), ("c", "back to the map"), ("q", "quit")])
+    key_line([
+      ("↑↓", "choose a lap"),
+      ("c", "back to the map"),
+      ("b", "best reigns"),
+      ("q", "quit"),
+    ])
     if ui.is_pressed(:char('c')) or ui.is_pressed(:escape) { state.page = :map }
   }
+}
+
+fn annals_page(edit state: App, bookmark: Bookmark) {
+  title = "The Annals of Planet {state.planet_number()}"
+  top_line(state, () => ui.label(title, style: Style { bold: true }))
+  ui.label("")
+
+  reigns = state.kept.book.annals.reigns
+  if reigns.is_empty() {
+    ui.label("No reigns yet.")
+    ui.spacer()
+    key_line([("Esc", "back"), ("q", "quit")])
+  } else {
+    place = ui.list("annals", reigns.size, bookmark.place, at => {
+      ui.label("{at + 1}. {chronicle_view.summary(reigns[at].value)}")
+    })
+
+    chosen = Bookmark { ..bookmark, place }
+    last_lap = reigns[place].record.lap_count() - 1
+    state.page = if ui.is_pressed(:enter) {
+      :past_chronicle(chosen, last_lap)
+    } else {
+      :annals(chosen)
+    }
+
+    key_line([
+      ("↑↓", "choose a reign"),
+      ("Enter", "read its chronicle"),
+      ("Esc", "back"),
+      ("q", "quit"),
+    ])
+  }
+
+  if ui.is_pressed(:escape) { state.page = :chronicle(bookmark.present_lap) }
+}
+
+fn past_chronicle_page(edit state: App, bookmark: Bookmark, lap: Size) {
+  chosen = show_chronicle(state, state.kept.book.annals.reigns[bookmark.place].value, lap)
+  state.page = if ui.is_pressed(:escape) {
+    :annals(bookmark)
+  } else {
+    :past_chronicle(bookmark, chosen)
+  }
+
+  key_line([("↑↓", "choose a lap"), ("Esc", "back to the annals"), ("q", "quit")])
 }
 
 fn help_dialog(edit state: App) {
   ui.dialog("help", "The Kingdom of Dawn", width: :fixed(72), () => {
     for line in help_lines { ui.label(line) }
     key_line([("↑↓", "set the course, a row for each press"), ("Space", "camp, or march on")])
+    key_line([("c then b", "read your best reigns"), ("q", "save and quit, or give up")])
     key_line([("Enter", if state.game.time == 0 { "begin the reign" } else { "go on" })])
     for key in [Key.enter, :char(' '), :escape, :char('?')] {
       if ui.is_pressed(key) { state.page = :map }

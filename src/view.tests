@@ -16,6 +16,7 @@ const up = "\x1b[A"
 const down = "\x1b[B"
 const right = "\x1b[C"
 const left = "\x1b[D"
+const escape = "\x1b"
 
 type Player { state: App, session: ui.Session }
 
@@ -103,7 +104,7 @@ test "the kingdom and its way ahead are drawn, even on a short screen" {
 
 test "a screen of any size can be drawn" (columns: u8, rows: u8) {
   var player = Player.new((Int(columns), Int(rows)))
-  for key in ["c", "q"] { player.press(key) }
+  for key in ["c", "b", "q"] { player.press(key) }
 }
 
 test "the gauges show the stores, the place and the sun" {
@@ -224,16 +225,19 @@ test "q quits at once when the reign is over" {
 
 test "no keys leave a fallen kingdom on the map, or select a missing lap" (choices: List<u8>) {
   var player = Player.new((60, 12))
+  _ = player.state.kept.book.finish(reign.fallen(10, sacks: 0))
   for choice in choices.first_items(40) {
     events = player.session.active_events()
     player.session.send_event(events[choice % events.size])
     player.wait(1)
     if player.state.is_running() { player.skip(200) }
     _ = player.frame()
-    if player.state.page is :chronicle(lap) {
-      expect lap < player.state.game.record.lap_count()
-    } else {
-      expect not player.state.game.is_over()
+    (game, reigns) = (player.state.game, player.state.kept.book.annals.reigns)
+    match player.state.page {
+      :help | :map => expect not game.is_over()
+      :chronicle(lap) => expect lap < game.record.lap_count()
+      :annals(bookmark) => expect bookmark.place < reigns.size
+      :past_chronicle(bookmark, lap) => expect lap < reigns[bookmark.place].record.lap_count()
     }
   }
 }
@@ -522,4 +526,49 @@ test "a finished reign that couldn't be saved enters with a later save, even aft
   expect book.unfinished is none and book.annals.reigns.map(kept => kept.time) == [771]
   expect player.state.reason_unsaved() is none
   expect Locks.has(1) == (player.state.planet_number() == 1)
+}
+
+test "empty annals say so, and Escape goes back to the lap that was selected" {
+  var player = Player.new()
+  player.walk_laps(1)
+  for key in ["c", up] { player.press(key) }
+  chronicle = player.screen()
+  for key in ["b", down, "\r"] { player.press(key) }
+  expect player.top_line() == "The Annals of Planet 1"
+    and player.screen().contains("No reigns yet.")
+  player.press(escape)
+  expect player.screen() == chronicle
+}
+
+// Finishes two reigns, of 771 and 552 minutes.
+fn Player.fill_annals(edit self) {
+  @skip(3000)
+  for key in ["r", " "] { @press(key) }
+  @skip(3000)
+}
+
+test "the arrows choose a reign in the annals, and it's still chosen after it has been read" {
+  var player = Player.new()
+  player.fill_annals()
+  for key in ["b", down, down, "\r"] { player.press(key) }
+  expect player.screen().lines()[1] == "Reigned for 9 hours: 0 laps walked, 0 sacks reaped."
+  player.press(escape)
+  expect ui.highlighted_text(player.frame()).contains("2. Reigned for 9 hours")
+  for key in [up, "\r"] { player.press(key) }
+  expect player.screen().lines()[1] == "Reigned for 12 hours: 0 laps walked, 9 sacks reaped."
+}
+
+test "in the annals time stands still, and no order, r or n is taken" {
+  var player = Player.new()
+  player.fill_annals()
+  if each(true, false) {
+    for key in ["r", "p", "c"] { player.press(key) }
+  }
+
+  player.press(each("b", "b\r"))
+  screen = player.screen()
+  game = player.state.game
+  for key in ["r", "n", "g", "c", "p", " ", "w", "s", "a", "d", left, right] { player.press(key) }
+  player.wait(5)
+  expect player.state.game == game and player.screen() == screen
 }
