@@ -20,6 +20,7 @@ pub data App {
   // The planets that n left before they could be saved. They stay locked until they are.
   left_behind: List<OpenBook> = [],
   game: Reign,
+  is_new_best: Bool = false,
   page: Page = :help,
   is_paused: Bool = false,
   question: Question? = none,
@@ -47,6 +48,7 @@ pub fn App.planet_number(self) -> Int { @kept.book.planet_number }
 // A later reign skips the help, but waits until the player is ready.
 pub fn App.begin_again(edit self) {
   @game = Reign.new(Planet.new(@planet_number()))
+  @is_new_best = false
   @page = :map
   @is_paused = true
   @question = none
@@ -84,7 +86,7 @@ pub fn App.pass_minutes(edit self, minutes: Size) {
 fn App.pass_minute(edit self) {
   if @game.is_over() { return }
   @game.pass_minute()
-  if @game.is_over() { _ = @kept.book.finish(@game) }
+  if @game.is_over() { @is_new_best = @kept.book.finish(@game) }
   if @game.is_over() or @game.time % sky.day == 0 { @save() }
 }
 

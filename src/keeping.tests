@@ -86,7 +86,7 @@ test "case 1: a reign that's put down in the middle of a step goes on as it woul
     second.play_for(770 - 240)
     expect not second.shows("given out")
     second.play_for(1)
-    expect second.shows("The Chronicle of Planet 1: the stores have given out")
+    expect second.shows("The Chronicle of Planet 1: the stores have given out. A new best!")
     second.press("q")
     expect second.ending() == (0, "Planet 1. Reigned for 12 hours: 0 laps walked, 9 sacks reaped.")
 
@@ -279,6 +279,7 @@ test "case 5: --annals prints every reign, by planet and then by rank" with scen
   on_machine(() => {
     tenth = reign_until(552, planet: "10", orders: " ")
     tenth.reign_again(552, orders: " ")
+    expect tenth.shows("given out") and not tenth.shows("A new best!")
     tenth.press("q")
     second = reign_until(1035, planet: "2")
     second.reign_again(100, orders: " ")
@@ -315,6 +316,7 @@ test "case 4: the annals keep the five best, with their whole chronicles" with s
   set_time_limit(120s)
   on_machine(() => {
     first = reign_until(771)
+    expect first.shows("A new best!")
     var best_laps = List<Text>()
     for (orders, minutes) in [
       (" ", 552),
@@ -324,7 +326,7 @@ test "case 4: the annals keep the five best, with their whole chronicles" with s
       ("w", 975),
     ] {
       first.reign_again(minutes, orders)
-      expect first.shows("given out")
+      expect first.shows("given out") and first.shows("A new best!") == (minutes == 1576)
       if minutes == 1576 { best_laps = first.read_laps() }
     }
 

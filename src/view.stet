@@ -15,6 +15,8 @@ const minutes_per_beat = 2
 // Each page has the map and five lines of text.
 const page_rows = globe.rows + 5
 
+const not_saved = "not saved"
+
 // The arrows, WASD and vi's keys all work.
 const order_keys: [(Order, [Key; 3]); 4] = [
   (:steer(:north), [:up, :char('w'), :char('k')]),
@@ -71,7 +73,7 @@ fn top_line(state: App, content: fn()) {
   ui.row(gap: 1, () => {
     ui.column(width: :fill, content)
     if state.save_failure is not none {
-      ui.label("not saved", style: Style { color: gauges.climate_color(:heat), bold: true })
+      ui.label(not_saved, style: Style { color: gauges.climate_color(:heat), bold: true })
     }
   })
 }
@@ -114,10 +116,20 @@ fn map_page(edit state: App) {
   if ui.is_pressed(:char('?')) { state.page = :help }
 }
 
+fn chronicle_title(state: App, game: Reign) -> Text {
+  var subject = "Planet {state.planet_number()}"
+  if game.is_over() { subject += ": the stores have given out" }
+  if state.is_new_best and state.page is :chronicle(_) { subject += ". A new best!" }
+
+  // A planet's number can have 19 digits.
+  room = if state.save_failure is none { 80 } else { 80 - 1 - not_saved.size }
+  title = "The Chronicle of {subject}"
+  if title.size <= room { title } else { subject }
+}
+
 // Draws all but the keys, and returns the lap that's now selected.
 fn show_chronicle(state: App, game: Reign, lap: Size) -> Size {
-  ending = if game.is_over() { ": the stores have given out" } else { "" }
-  title = "The Chronicle of Planet {state.planet_number()}{ending}"
+  title = chronicle_title(state, game)
   top_line(state, () => ui.label(title, style: Style { bold: true }))
   ui.label(chronicle_view.summary(game))
   chronicle_view.show(game, lap)

@@ -572,3 +572,38 @@ test "in the annals time stands still, and no order, r or n is taken" {
   player.wait(5)
   expect player.state.game == game and player.screen() == screen
 }
+
+test "only the present reign, once it's over, is called a new best" {
+  var player = Player.new()
+  player.skip(3000)
+  expect player.top_line() == "The Chronicle of Planet 1: the stores have given out. A new best!"
+  player.press("b\r")
+  expect player.top_line() == "The Chronicle of Planet 1: the stores have given out"
+  for key in [escape, escape, "r", "c"] { player.press(key) }
+  expect player.top_line() == "The Chronicle of Planet 1"
+}
+
+test "every page fits in 80 by 24, on any planet and with nothing saved" {
+  number = each(1, 99_999, 1_234_567, 10_000_000_000_000_000, Int.min_value())
+  is_full = each(true, false)
+  var player = Player { state: App.new(OpenBook.open(number)), session: ui.Session.new((80, 24)) }
+  if is_full { fill_disk() }
+  for key in ["", "\r", "c", "b", escape, "c", "q", "n"] {
+    player.press(key)
+    player.expect_whole_page()
+  }
+
+  player.skip(3000)
+  ending = "Planet {number}: the stores have given out. A new best!"
+  expect player.top_line().contains(ending) and player.top_line().ends_with("not saved") == is_full
+  for key in ["", "b", "\r", escape, escape, "r", "q", "y"] {
+    player.press(key)
+    player.expect_whole_page()
+  }
+}
+
+// Whatever has no room ends in an ellipsis, or pushes the keys off the last line.
+fn Player.expect_whole_page(edit self) {
+  screen = @screen()
+  expect not screen.contains("…") and screen.lines()[23].ends_with("q quit")
+}
