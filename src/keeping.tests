@@ -1,12 +1,15 @@
 // These tests run several copies of the program on a simulated machine, one after another or at
 // once. The numbered cases are the owner's.
 import sim
+import tasks
 import unix
 import extra/tui
 import server/scenarios {
   CommandResult, HostProcess, read_file_bytes, run_command, start_command, wait, write_file,
 }
+import ./book { Book }
 import ./main
+import ./reign { Reign, first_planet }
 import ./shelf { first_file }
 
 const up = "\x1b[A"
@@ -41,7 +44,13 @@ fn Window.press(self, keys: Str) {
 }
 
 // Two minutes pass in each beat of 60 ms.
-fn Window.play_for(self, minutes: Int) { wait(60ms * minutes.ceil_div(2)) }
+fn Window.play_for(self, minutes: Int) {
+  // Drawing every beat at full size would take most of the test's time.
+  @process.resize(10, 1)
+  wait(60ms * minutes.ceil_div(2) - 30ms)
+  @process.resize(80, 24)
+  wait(30ms)
+}
 
 // Returns the exit status, and what's on the terminal once the game's screen has gone.
 fn Window.ending(self) -> (Int?, Text) {
@@ -357,5 +366,116 @@ test "case 4: the annals keep the five best, with their whole chronicles" with s
     expect second.screen() == present
     second.press("c")
     expect second.shows("32°N 0°W") and second.shows("60 sacks")
+  })
+}
+
+// Runs a scene in which planet 1 has a reign of 1 hour in its annals, and a camp that will give out
+// in the next beat.
+fn with_a_reign_about_to_end(scene: fn()) {
+  var book = Book.new(1), game = Reign.new(first_planet)
+  _ = book.finish(reign.fallen(60, sacks: 2))
+  game.obey(:camp)
+  for _ in 0..550 { game.pass_minute() }
+  book.put_down(game, Moment.epoch())
+  scenarios.run(
+    main.main,
+    autostart: false,
+    settings: ["XDG_STATE_HOME=/state"],
+    files: [(first_file, book.encode())],
+    scene,
+  )
+}
+
+const old_hour = "Reigned for 1 hour: 0 laps walked, 2 sacks reaped."
+const long_camp = "Reigned for 9 hours: 0 laps walked, 0 sacks reaped."
+const both_finished: List<Text> = ["Planet 1, no. 1. {long_camp}", "Planet 1, no. 2. {old_hour}"]
+
+const camp_unfinished: List<Text> = [
+  "Planet 1, no. 1. {old_hour}",
+  "Planet 1, unfinished. {long_camp}",
+]
+
+// Waits for a text on the screen, and kills the program if it doesn't come, as when a failing disk
+// has hidden the folder and the game has begun afresh.
+fn Window.comes_to_show(self, text: Str) -> Bool {
+  for _ in 0..600 {
+    if @shows(text) { return true }
+    if @process.exit_code() is not none { return false }
+    wait(100ms)
+  }
+
+  @process.signal(:kill)
+  false
+}
+
+// Lets the camp end, begins another reign and puts it down, as far as the program lasts. Returns
+// the lines of --annals that the player has been given to understand are saved.
+fn end_and_begin_again() -> List<Text> {
+  window = Window { process: start_command("1", has_terminal: true) }
+  window.process.resize(40, 6)
+  if not window.comes_to_show("Paused.") { return [] }
+  window.press("p")
+  if not window.comes_to_show("Chronicle") { return [] }
+  finished = if window.shows("not saved") { [] } else { both_finished }
+  window.press("rp")
+  wait(200ms)
+  window.press("qyy")
+  _ = window.process.wait_for_exit(20m)
+  [totals, "Saved. Run dawn 1 to go on."] = window.screen().trim().lines() else return finished
+  both_finished + [totals.replace("Planet 1.", "Planet 1, unfinished.")]
+}
+
+test "no crash or failing disk loses a saved reign, or enters one twice" with scenarios {
+  set_time_limit(120s)
+  with_a_reign_about_to_end(() => {
+    promised = simulate(() => end_and_begin_again())
+    scenarios.power_loss()
+    kept = printed_annals()
+    expect kept.first_items(promised.size) == promised
+    expect kept == camp_unfinished or kept.first_items(2) == both_finished and kept.size <= 3
+
+    // The planet isn't left locked, and the camp enters once however often it's taken up.
+    window = Window.new("1")
+    window.press("p")
+    wait(200ms)
+    window.interrupt(:control_c)
+    expect window.ending() == (130, "")
+    expect printed_annals().filter(line => line.contains("no.")) == both_finished
+  })
+}
+
+test "a signal in the middle of a save loses nothing" with scenarios {
+  milliseconds = each(56..90)
+  with_a_reign_about_to_end(() => {
+    window = Window.new("1")
+    window.process.type_text("p")
+    wait(1ms * milliseconds)
+    window.process.signal(:term)
+    expect window.ending() == (143, "")
+    kept = printed_annals()
+    expect kept == both_finished or kept == camp_unfinished
+  })
+}
+
+test "of two windows that open a planet at once one plays, and --annals works all along"
+    with scenarios {
+  set_time_limit(120s)
+  with_a_reign_about_to_end(() => {
+    // A window that came after the other had quit would rightly play too.
+    sim.set_max_delay(20ms)
+    (first, second, _) = simulate(
+      only: [],
+      () => tasks.all(
+        () => end_and_begin_again(),
+        () => end_and_begin_again(),
+        () => for _ in 0..16 {
+          expect printed_annals().count(line => line.ends_with(long_camp)) == 1
+          wait(100ms)
+        },
+      ),
+    )
+
+    expect (first.size, second.size) is (0, 3) | (3, 0)
+    expect printed_annals() == first + second
   })
 }
