@@ -55,3 +55,12 @@ pub fn Annals.enter(edit self, game: Reign) -> Size {
   @reigns.truncate(places)
   place
 }
+
+// For claims, which can't make a call that edits.
+pub fn Annals.with_reign(self, game: Reign) -> Annals {
+  proved require game.is_over()
+
+  var later = self
+  _ = later.enter(game)
+  later
+}

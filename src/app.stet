@@ -55,6 +55,9 @@ pub fn App.begin_again(edit self) {
 }
 
 pub fn App.give_up(edit self) {
+  // A reign that's given up can't be taken up, and never enters the annals.
+  claim @kept.book.unfinished is none and identical(@kept.book.annals, old @kept.book.annals)
+
   @kept.book.give_up()
   @begin_again()
   @save()
@@ -84,6 +87,13 @@ pub fn App.pass_minutes(edit self, minutes: Size) {
 }
 
 fn App.pass_minute(edit self) {
+  // A reign enters the annals in the minute that it ends, and at no other.
+  claim if old @game.stores > 0 and @game.stores == 0 {
+    @kept.book.unfinished is none and @kept.book.annals == (old @kept.book.annals).with_reign(@game)
+  } else {
+    identical(@kept.book.annals, old @kept.book.annals)
+  }
+
   if @game.is_over() { return }
   @game.pass_minute()
   if @game.is_over() { @is_new_best = @kept.book.finish(@game) }
@@ -91,6 +101,14 @@ fn App.pass_minute(edit self) {
 }
 
 pub fn App.save(edit self) {
+  // It's the reign as it stands that's saved, and saving changes neither it nor the annals.
+  claim identical(@game, old @game) and identical(@kept.book.annals, old @kept.book.annals)
+  claim if @game.time > 0 and @game.stores > 0 {
+    @kept.book.unfinished is some(unfinished) and identical(unfinished.game.value, @game)
+  } else {
+    identical(@kept.book.unfinished, old @kept.book.unfinished)
+  }
+
   // Whatever couldn't be saved has a reason to be given.
   claim @is_all_saved() or @save_failure is not none
 

@@ -24,6 +24,10 @@ data Options {
 
 Options is cli.Cli { planet as "PLANET" }
 
+// No file is replaced or removed except by the one function that checks what's there first.
+claim never uses files except [files.read, shelf.lock, shelf.write]
+claim never uses shelf.write except [OpenBook.save]
+
 // How long the program has to finish after a signal such as SIGTERM.
 const time_to_stop = 5s
 
