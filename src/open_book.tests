@@ -90,3 +90,13 @@ test "a random planet isn't one that's kept, damaged, open elsewhere or ruled ou
     expect Locks.has(5)
   }
 }
+
+test "a reign in a folder that can't be written is still taken up" {
+  Fs.files[first_file] = used_book().encode()
+  Fs.denied = ["/state/dawn/planet-1.lock"]
+  var opened = OpenBook.open(1)
+  expect opened.book == used_book()
+  opened.book.give_up()
+  expect opened.save() fails :failed(_)
+  expect shelf.read(1) == used_book()
+}
