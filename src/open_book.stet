@@ -10,6 +10,11 @@ pub type OpenBook {
 
 // If nothing can be written, the planet opens without its lock, and each save tries for that again.
 pub fn OpenBook.open(planet_number: Int) -> OpenBook {
+  claim if succeeds { result.on_disk == [result.book] }
+  claim if succeeds and shelf.read never failed {
+    last shelf.read(planet_number) returned found and identical(result.book, found)
+  }
+
   is_locked = try_to_lock(planet_number)
   book = shelf.read(planet_number) catch problem {
     if is_locked or shelf.is_file_seen(planet_number) { fail problem }
@@ -65,6 +70,11 @@ pub fn OpenBook.save(edit self) {
     shelf.lock(written.planet_number) returned _
       and last shelf.read(written.planet_number) returned found
       and (found.is_blank() or (old @on_disk).has(found))
+  }
+
+  // It never comes to take another window's book for its own.
+  claim every known in @on_disk {
+    known == @book or known.is_blank() or (old @on_disk).has(known)
   }
 
   // The book counts as saved only once it has been written.
