@@ -44,3 +44,4 @@
 - A finished reign that couldn't be saved is tried again with each later save, even after n. Its planet stays open in that window until then.
 - A save is never made over a file that was damaged, or saved by another window, since this window read it. That counts as a failed save.
 - A planet's file that's there but can't be read is refused as a damaged one is. `--annals` doesn't say "No reigns yet." if it met either.
+- If the state folder can't even be looked into, a planet begins afresh, as if nothing were kept.

@@ -2,8 +2,10 @@
 A terminal game. Your kingdom freezes by night and scorches by day, so it walks west forever. Steer it around mountains and seas, keep it in the strip of sunrise, and reap what you can. When the stores give out, the reign's route is drawn as a chronicle of laps.
 
     stet build
-    tmp/main        # a random planet
-    tmp/main 42     # planet 42, which is the same every time
+    tmp/main           # the reign that was saved last, or else a random planet
+    tmp/main 42        # planet 42, which is the same every time, and its unfinished reign
+    tmp/main --new     # a random planet on which nothing is kept
+    tmp/main --annals  # print every reign that's kept
 
 It's made for a UTF-8 terminal of at least 80 by 24. With fewer than 256 colors, or with NO_COLOR, it's drawn in monochrome, and the safe strip is the dotted ground.
 
@@ -13,8 +15,10 @@ It's made for a UTF-8 terminal of at least 80 by 24. With fewer than 256 colors,
 | Space | Camp, or march on. Also →, d or l to camp, and ←, a or h to march |
 | p | Pause. You can still set a course, and see whether it brings a warning |
 | c | Open the chronicle, where ↑ and ↓ choose a lap |
+| b | In the chronicle, open the annals. ↑ and ↓ choose a reign, Enter opens its chronicle, and Escape goes back a page |
 | r, n | After a reign, begin again on the same planet or a new one |
-| ?, q | Help, quit |
+| q | Quit. During a reign it asks first: y saves and quits, n reigns on, and g gives the reign up for good and begins afresh |
+| ? | Help |
 
 ## How to last
 - You're safe while the sun is between 10° below the horizon and 28° above it. Outside that, the stores spoil, and faster the farther out you are.
@@ -31,6 +35,16 @@ While you're safe, the herald warns just when frost or heat would come within tw
 
 The time runs until the first minute that would spoil something. "Camp." on the march, or "March on." in camp, is added if that one order would keep you safe through that minute. If there's neither, try another course. The warning also follows "Paused", so you can stop the clock and steer until it goes away.
 
+## Keeping your reigns
+Each planet keeps one unfinished reign. It's saved by q and y, by Ctrl-C, by SIGTERM, by closing the terminal, and at the start of each day in case of a crash. It's taken up paused, at the minute it was saved. A reign at minute 0 isn't saved.
+
+When the stores give out, the reign enters its planet's annals, which keep the five best with their whole chronicles. The longer in minutes ranks higher, then the one that reaped more, then the one that ended first. A reign that was given up never enters.
+
+Everything is kept in `$XDG_STATE_HOME/dawn`, or else in `~/.local/state/dawn`. Planet 42's reigns are in planet-42.reigns, and planet-42.lock is an empty file that a window locks.
+- A planet that's open in one window is refused in another. Other planets and `--annals` still work.
+- A planet whose file is damaged is refused, and the file is named and left alone. Move it away to play there again. `--annals` names it, lists the rest and exits with 1.
+- If a save fails, the game goes on, and the top line says "not saved" until one succeeds. Leaving with anything unsaved prints the reason and exits with 1.
+
 ## What's proved
 - Each minute the stores gain the harvest that's due, and lose only that minute's food and what the sun spoils. Something spoils exactly when the sun, at the kingdom's place and time, is outside the safe strip. During a step, that place is as far between the two cells as the step has gone. The sun's height is the same on each side of the seam.
 - Stepping on a field yields its whole stock if it hasn't yielded in the last 24 hours, and otherwise nothing. No other row's fields are as rich as the equator's.
@@ -40,11 +54,16 @@ The time runs until the first minute that would spoil something. "Camp." on the 
 - The chronicle gains each cell that the kingdom reaches, with the sacks reaped there. It counts each minute once, and as rest, frost or heat just when it was. It never rewrites its route or an earlier step's figures, and splits into laps at the seam with nothing left out.
 - If you're safe and give no more orders, something first spoils at just the minute of the herald's forecast, and by the frost or heat that it named, unless the reign ends first. If it forecasts nothing, nothing spoils for two hours. When it finds that camping or marching on would keep you safe through that minute, that's true.
 - Five choices behind the screens are right: a field's look is what it would yield now, the way ahead follows the rule that the walk does, a barred kingdom is told just the sides that are open, the sun's needle is on a mark of the true climate, and the sun's figure is a safe one just when the kingdom is safe.
+- A save takes the reign as it stands, and changes neither it nor the annals. The bytes that are made of a planet's reigns read back as the same reigns, in every part, and the one that's taken up is the one that was read, paused on the map.
+- The annals hold at most five finished reigns, in order of rank. A reign goes in whole, above just those that it outranks, and only a sixth is dropped. No place ever goes to a shorter reign than it had.
+- As time passes, a reign enters the annals in the minute that it ends and in no other, and is no longer unfinished. Giving a reign up removes it and leaves the annals as they were.
+- A planet's file is replaced or removed only after locking the planet, reading the file, and finding nothing there but what this window had read or written. A save that has something to write succeeds just when its write does. `--annals` only reads.
 
 ## Where the proofs stop
 - They take the sun's height as given, since it's worked out in floats. Every height is checked at run time to be within a right angle.
 - They say when something spoils and that the people always eat, but not how much of either, nor the exact stock of a field or minutes of a step.
 - They end before anything is drawn, and start after a key has become an order.
+- They don't cover when a save is made, that a planet's bytes go to its own file and come back from it, or what the disk and its locks do.
 - They don't show that the drawing of planets ever finds one that passes its checks.
 
 ## What's only tested
@@ -54,6 +73,9 @@ The time runs until the first minute that would spoil something. "Camp." on the 
 - The gauges, the herald, the keys and the command line are tried on a simulated terminal. One script plays the built program.
 - The words of a warning, and that its advice is given whenever it would work, are compared with reigns that are played on from random places and times. The advice to camp for the dusk or the dawn is followed in every row and season. The herald's lines are measured against 80 columns.
 - A planet is checked as it's made for a way from all open ground to both poles. That check is tested against a separate search.
+- Saving, taking up, the refusals and `--annals` are played on a simulated machine, with kills, power cuts, a failing disk, signals during a save and two windows at once. A reign that's taken up is compared with one that was only paused.
+- A file is cut and changed at every byte, to see that the damage is noticed.
+- Which reign was saved last, which planet is drawn, the pages of the annals and "A new best!" are tried on examples, and each page is measured against 80 by 24.
 - The tropics have the most to reap. A robot plays whole reigns to check that harvesting them beats hiding at a pole.
 
 ## The code
@@ -63,6 +85,8 @@ The time runs until the first minute that would spoil something. "Camp." on the 
 | legs, kingdom, fields, upkeep, chronicle | One part of the rules each |
 | reign | One game, a minute at a time |
 | forecast, proofs/forecast | The frost or heat that's coming, and the proof that it comes |
+| annals, book | A planet's five best reigns, and all that's kept of it, as bytes |
+| shelf, open_book | The files and locks, and the rule for saving over a file |
 | app, view | The pages and the keys |
 | map_view, gauges, chronicle_view, words | What the pages show |
 | main | The command line and the terminal |

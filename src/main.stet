@@ -13,9 +13,10 @@ import ./view
 // Drive a walking kingdom around a small planet, and keep it in the sunrise.
 // Plain dawn takes up the reign that was saved last, or else draws a new planet.
 // During a reign, q and then y saves it and quits, and q and then g gives it up.
+// In the chronicle, b opens the annals of the planet's five best reigns.
 // Reigns are kept in $XDG_STATE_HOME/dawn, or else in ~/.local/state/dawn.
 data Options {
-  planet: Int?,  // play on the planet with this number, and take up its unfinished reign
+  planet: Int?,  // play on the planet with this number, or take up its reign
   new: Bool,     // play on a random planet on which nothing is kept
   annals: Bool,  // print every reign that's kept, and change nothing
 }
