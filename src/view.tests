@@ -236,6 +236,7 @@ test "no keys leave a fallen kingdom on the map, or select a missing lap" (choic
     match player.state.page {
       :help | :map => expect not game.is_over()
       :chronicle(lap) => expect lap < game.record.lap_count()
+      :annals(bookmark) if reigns.is_empty() => expect bookmark.place == 0
       :annals(bookmark) => expect bookmark.place < reigns.size
       :past_chronicle(bookmark, lap) => expect lap < reigns[bookmark.place].record.lap_count()
     }
