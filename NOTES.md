@@ -1,7 +1,6 @@
 # Notes
 ## Open questions
-- **Should plain `dawn` mention a damaged file?** Such a file can't say when it was saved, so plain `dawn` passes over it in silence, and takes up the latest reign that it can read. `dawn --annals` and `dawn PLANET` name it. The alternative is to refuse until the file is dealt with.
-- **Should q after a reign ask "Can't save. Quit anyway?"** The ticket gives that question to y alone. So if a finished reign couldn't be saved, q tries again and quits at once, with the reason and exit status 1.
+- **Should a forced march outrun the dawn at the equator?** Three quarters of a step there is 25 to 30 minutes, and dawn crosses a cell in 30. That would break rule 4 and the brief, which the ticket for the forced march doesn't name. So the rule is kept: a forced step along, onto or off the equator's row takes at least 31 minutes, and the legs pay as usual. On fresh legs that saves only 2 minutes. Every other step takes three quarters, even at 8°. If rule 4 is meant only for the ordinary pace, take that floor out of `legs.forced_minutes`.
 
 ## Rules that must always hold
 1. I freeze or scorch only by the sun's height where my kingdom really is, in this season, and the map's seam makes no difference.
@@ -15,6 +14,8 @@
 9. A reign that I put down and take up again goes on exactly as if I had only paused.
 10. The annals hold my five best finished reigns on each planet, each once, with the route that I really walked.
 11. No crash, failed save or second window costs me anything that was already saved.
+12. The legs pay once for each step that's quickened, and never more than they have.
+13. If I never press f, every reign goes as it did before there was a forced march, including those that I'd already saved.
 
 ## Other rules
 - The map runs from 72°N to 72°S in 19 rows, and around in 48 columns. Its top and bottom rows are open ice with no fields, and the kingdom can't go beyond them.
@@ -27,6 +28,10 @@
 - Frost or heat spoils about 2 sacks an hour at the edge of the strip, and a quarter of a sack more for each degree beyond it.
 - A field is reaped on arriving, in any climate. Waiting on it reaps nothing, and crossing its stubble doesn't delay its next crop.
 - The legs are at their slowest after 36 hours of marching, and an hour of rest undoes ten.
+- A forced step's time is set by the legs as they are before they pay. With exactly two hours left they can still pay.
+- The pace can be forced on legs that can't pay, and eases only as the next step begins. Standing at a barrier costs nothing, and rests the legs at either pace.
+- Marching on, by Space or ←, never changes the pace. A forced step that a camp has interrupted keeps its time, and isn't paid for again.
+- The news of a harvest comes before "Forced march!".
 - A warning is given even if the stores will give out before its time. It takes the place of "In camp", and of the news of a harvest or of the pace.
 - A barred kingdom is told which way to steer, and then the warning. In frost or heat it's told what it's losing instead, with no further advice.
 - Only a safe kingdom is warned, so in frost or heat nothing follows "Paused".
@@ -38,6 +43,8 @@
 - Time stands still in the help, in the chronicle, in the annals and at the questions that q asks during a reign.
 - Quitting with q prints the planet's number and the present reign's totals, if that reign has begun. "Saved." follows only if it's unfinished and everything was saved. Ctrl-C and signals print nothing, unless the save fails, and then the exit status is 1.
 - Giving a reign up is saved at once, so a crash doesn't bring it back.
+- After a reign, q asks nothing. If the reign couldn't be saved, q tries again and quits, with the reason and exit status 1.
+- Plain `dawn` passes over a damaged file in silence, and takes up the latest reign that it can read.
 - "The one saved last" goes by the computer's clock. If that planet is open in another window, plain `dawn` is refused. With none to take up, it draws a planet as `--new` does, and that's never one that's open in another window.
 - A chronicle in the annals opens at its last lap, and isn't called a new best. The annals have no key that leads straight to the map, but q works there.
 - A title that wouldn't fit in 80 columns, for a very long planet number, leaves out "The Chronicle of".
