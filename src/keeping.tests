@@ -479,3 +479,28 @@ test "of two windows that open a planet at once one plays, and --annals works al
     expect printed_annals() == first + second
   })
 }
+
+// The game wrote this before it had a forced march. A camp at minute 0 had given out, and the next
+// reign was put down at minute 100 with no orders.
+const file_before_forced_march: [u8] = embed "../test/before-forced-march.reigns"
+
+test "reigns that were saved before there was a forced march are read, and go on as they did"
+    with scenarios {
+  on_machine(() => {
+    write_file(first_file, file_before_forced_march)
+    expect printed_annals() == [
+      "Planet 1, no. 1. Reigned for 9 hours: 0 laps walked, 0 sacks reaped.",
+      "Planet 1, unfinished. Reigned for 1 hour: 0 laps walked, 6 sacks reaped.",
+    ]
+
+    window = Window.new("1")
+    expect window.shows("Paused.") and window.shows("Legs ■")
+    window.press("p")
+    window.play_for(770 - 100)
+    expect not window.shows("given out")
+    window.play_for(1)
+    expect window.shows("given out") and not window.shows("not saved")
+    book = Book.decode(read_file_bytes(first_file) else panic("it wasn't saved"))
+    expect (book else panic("it's damaged")).annals.reigns.map(kept => kept.time) == [771, 552]
+  })
+}
