@@ -241,8 +241,8 @@ test "near the frost line, the herald warns just if marching on would freeze in 
   }
 }
 
-// Returns safe kingdoms at any place, hour and season, with any legs and course. Some are in camp,
-// some are barred, and some will starve in the next minute.
+// Returns safe kingdoms at any place, hour and season, with any legs, pace and course. Some are in
+// camp, some are barred, and some will starve in the next minute.
 fn safe_reigns(seed: u32) -> List<Reign> {
   var rng = random.new(seed), games = List<Reign>()
   while games.size < 40 {
@@ -251,7 +251,9 @@ fn safe_reigns(seed: u32) -> List<Reign> {
     var game = reign_at(cell, rng.below(16 * 1440), vigor: rng.below(36 * 60 + 1))
     side = Side.all[rng.below(2)]
     for _ in 0..rng.below(6) { game.obey(:steer(side)) }
+    if rng.chance(0.3) { game.obey(:change_pace) }
     for _ in 0..rng.below(45) { game.pass_minute() }
+    if rng.chance(0.2) { game.obey(:change_pace) }
     if rng.chance(0.3) { game.obey(:camp) }
     if rng.chance(0.3) { game = with_stores(game, 1) }
     if -600 <= game.sun_height() <= 1680 { games.push(game) }

@@ -5,20 +5,30 @@ import ./legs { Vigor }
 import ./planet { Planet }
 import ./sky { Place }
 
-// A step that's under way.
-pub data Stride { to: Cell, minutes: Size, walked: Size } where walked < minutes
+// A step that's under way. It keeps the pace that it began at.
+pub data Stride { to: Cell, minutes: Size, walked: Size, is_forced: Bool = false }
+  where walked < minutes
 
 // `cell` is the last cell that was reached, and `course` is the row that the player is steering
-// for.
+// for. `is_forced` is the pace that the player wants for the next step.
 pub type Kingdom {
   pub readonly cell: Cell,
   pub readonly stride: Stride? = none,
   pub readonly course: Row,
   pub readonly is_camped: Bool = false,
   pub readonly vigor: Vigor = legs.full_vigor,
+  pub readonly is_forced: Bool = false,
 }
   claim if @stride is some(stride) { is_one_step_west(@cell, stride.to) }
-  claim if @stride is some(stride) { legs.is_fair_time(@cell.row, stride.to.row, stride.minutes) }
+  claim if @stride is some(stride) {
+    if stride.is_forced {
+      legs.is_fair_forced_time(@cell.row, stride.to.row, stride.minutes)
+    } else {
+      legs.is_fair_time(@cell.row, stride.to.row, stride.minutes)
+    }
+  }
+
+  claim not (@is_camped and @is_forced)
 
 pub Kingdom is Bytes
 
@@ -51,14 +61,25 @@ spec fn is_steered(world: Planet, from: Cell, course: Row, to: Cell) -> Bool {
   is_one_step_west(from, to) and row_steered_to(world, from, course) is some(row) and to.row == row
 }
 
+// Says whether the step that's under way, or else one that began now, is a quickened one.
+pub spec fn Kingdom.is_quickened(self) -> Bool {
+  if @stride is some(stride) { stride.is_forced } else { @is_forced and @vigor >= 2 * 60 }
+}
+
 // Says how far a minute's march may take a kingdom, in arcminutes of longitude. Dawn does 15.
-pub spec fn is_fair_march(from: Place, to: Place) -> Bool {
+pub spec fn is_fair_march(from: Place, to: Place, is_quickened: Bool) -> Bool {
   westward = (to.west - from.west).floor_mod(360 * 60)
+  is_equatorial = from.north.abs() < 8 * 60
   is_tropical = from.north.abs() < 16 * 60
   is_polar = from.north.abs() >= 64 * 60 and to.north.abs() >= 64 * 60
 
   // At the polar pace, a lap takes 18 hours at most.
-  0 < westward <= 45 and (not is_tropical or westward < 15) and (not is_polar or westward >= 20)
+  (not is_polar or westward >= 20)
+    and if is_quickened {
+      0 < westward <= 50 and (not is_equatorial or westward <= 15)
+    } else {
+      0 < westward <= 45 and (not is_tropical or westward < 15)
+    }
 }
 
 pub fn Kingdom.new(cell: Cell) -> Kingdom { Kingdom { cell, course: cell.row } }
@@ -103,7 +124,17 @@ fn Kingdom.drop_barred_course(edit self, world: Planet) {
 
 pub type Side = north | south
 
-pub fn Kingdom.set_camped(edit self, is_camped: Bool) { @is_camped = is_camped }
+// Making camp eases the pace.
+pub fn Kingdom.set_camped(edit self, is_camped: Bool) {
+  @is_camped = is_camped
+  if is_camped { @is_forced = false }
+}
+
+// Forces the pace or eases it, and breaks camp.
+pub fn Kingdom.change_pace(edit self) {
+  @is_forced = not @is_forced
+  @is_camped = false
+}
 
 // The kingdom veers toward its course where it can, and otherwise goes straight on. It never veers
 // away by itself, since getting around things is the player's job.
@@ -152,19 +183,28 @@ pub fn Kingdom.pass_minute(edit self, world: Planet) -> Progress {
   claim if result is :rested {
     @stride == old @stride
   } else {
-    is_fair_march((old self).place(), @place())
+    is_fair_march((old self).place(), @place(), (old self).is_quickened())
   }
 
-  // Only the player changes the orders, except that a barred kingdom drops its course.
+  // Only the player changes the orders, except that a barred kingdom drops its course, and the pace
+  // eases as a step begins that the legs can't pay for.
+  spec begins_step = old @stride is none and result is not :rested
   claim @is_camped == old @is_camped
   claim @course == @course_kept(world, old @course)
+  claim @is_forced == (old @is_forced and not (begins_step and old @vigor < 2 * 60))
 
   // A step goes where it's steered, and takes exactly the time that was set when it began.
-  claim if old @stride is none and result is not :rested {
+  claim if begins_step {
     @stride is some(stride)
       and is_steered(world, @cell, @course, stride.to)
       and stride.walked == 1
-      and stride.minutes == legs.step_minutes(@cell.row, stride.to.row, old @vigor)
+      and stride.is_forced == (old self).is_quickened()
+      and stride.minutes
+        == if stride.is_forced {
+          legs.forced_minutes(@cell.row, stride.to.row, old @vigor)
+        } else {
+          legs.step_minutes(@cell.row, stride.to.row, old @vigor)
+        }
   }
 
   claim if old @stride is some(stride) and result is not :rested {
@@ -175,8 +215,18 @@ pub fn Kingdom.pass_minute(edit self, world: Planet) -> Progress {
     }
   }
 
-  // A minute's rest undoes ten of marching.
-  claim @vigor == (old @vigor + if result is :rested { 10 } else { -1 }).clamp(0, 36 * 60)
+  // A minute's rest undoes ten of marching, and a quickened step costs two hours more as it begins.
+  spec paid = if begins_step and (old self).is_quickened() { 2 * 60 } else { 0 }
+  claim @vigor == (old @vigor - paid + if result is :rested { 10 } else { -1 }).clamp(0, 36 * 60)
+
+  // No step is quickened for free or on credit, and the legs pay for nothing else.
+  claim if begins_step
+      and @stride is some(stride)
+      and stride.minutes < legs.step_minutes(@cell.row, stride.to.row, old @vigor) {
+    old @is_forced and old @vigor >= 120 and @vigor == max(old @vigor - 121, 0)
+  } else {
+    @vigor >= old @vigor - 1
+  }
 
   if @stride is some(stride) {
     proof share_of_a_minute(stride.walked, stride.minutes)
@@ -206,15 +256,16 @@ pub spec fn Kingdom.left_alone(self, world: Planet, minutes: Int) -> Kingdom {
 
 // However it's rounded, each minute of a stride covers about the same share of a column.
 proof fn share_of_a_minute(walked: Int, minutes: Int) {
-  require 0 <= walked < minutes and 11 <= minutes <= 42
+  require 0 <= walked < minutes and 9 <= minutes <= 42
 
   spec share = 450 * (walked + 1) / minutes - 450 * walked / minutes
-  claim 0 < share <= 45 and (minutes < 33 or share < 15) and (minutes > 22 or share >= 20)
+  claim 0 < share <= 50 and (minutes < 11 or share <= 45) and (minutes > 22 or share >= 20)
+  claim (minutes < 31 or share <= 15) and (minutes < 33 or share < 15)
 }
 
 fn Kingdom.advance(edit self, world: Planet) -> Progress {
   if @is_camped { return :rested }
-  stride = @stride else @next_stride(world) else return :rested
+  stride = @stride else @begin_stride(world) else return :rested
   if stride.walked + 1 < stride.minutes {
     @stride = Stride { ..stride, walked: stride.walked + 1 }
     return :walked
@@ -225,8 +276,15 @@ fn Kingdom.advance(edit self, world: Planet) -> Progress {
   :arrived
 }
 
-fn Kingdom.next_stride(self, world: Planet) -> Stride? {
+fn Kingdom.begin_stride(edit self, world: Planet) -> Stride? {
   to = try next_cell(world, @cell, @course)
+  if @is_forced and legs.after_forcing(@vigor) is some(left) {
+    minutes = legs.forced_minutes(@cell.row, to.row, @vigor)
+    @vigor = left
+    return Stride { to, minutes, walked: 0, is_forced: true }
+  }
+
+  @is_forced = false
   Stride { to, minutes: legs.step_minutes(@cell.row, to.row, @vigor), walked: 0 }
 }
 

@@ -120,3 +120,54 @@ test "every step that can be walked takes the time for its latitude, and 3 minut
     }
   }
 }
+
+test "every forced step takes three quarters of its time, but over 30 minutes at the equator" {
+  vigor = each(120, 121, 18 * 60, 36 * 60)
+  for at in 0..48 * 19 {
+    cell = Cell { column: at % 48, row: at / 48 }
+    for course in max(cell.row - 1, 0)..=min(cell.row + 1, 18) {
+      to = Cell { column: (cell.column + 1) % 48, row: course }
+      if not world.is_open(cell) or not world.is_open(to) { continue }
+      var eased = Kingdom { cell, course, vigor }, forced = Kingdom { ..eased, is_forced: true }
+      quickened = (3 * eased.finish_step() + 3) / 4
+      minutes = if cell.row == 9 or course == 9 { max(quickened, 31) } else { quickened }
+      expect forced.finish_step() == minutes and forced.cell == to
+      expect forced.vigor == max(vigor - 120 - minutes, 0) and forced.is_forced
+    }
+  }
+}
+
+test "legs with under two hours left take an ordinary step, and stay eased once they've rested" {
+  var kingdom = with_vigor(Cell { column: 0, row: 0 }, 119)
+  kingdom.change_pace()
+  expect kingdom.is_forced
+  expect kingdom.finish_step() == 12 and kingdom.vigor == 119 - 12 and not kingdom.is_forced
+  kingdom.vigor = legs.full_vigor
+  expect kingdom.finish_step() == 11
+}
+
+test "a forced step is paid for once, however it's interrupted" {
+  var kingdom = with_vigor(planet.start, 1000)
+  kingdom.change_pace()
+  _ = kingdom.pass_minute(world)
+  match each(0..3) {
+    0 => kingdom.set_camped(true)
+    1 => kingdom.change_pace()
+    else => kingdom.steer(world, :north)
+  }
+
+  kingdom.change_pace()
+  expect 1 + kingdom.finish_step() == 24 and kingdom.vigor == 1000 - 120 - 24
+}
+
+test "a barred kingdom keeps its forced pace, and rests without paying" {
+  var kingdom = Kingdom.new(planet.start)
+  kingdom.change_pace()
+  while not kingdom.is_barred(world) { _ = kingdom.pass_minute(world) }
+  vigor = kingdom.vigor
+  for _ in 0..10 { _ = kingdom.pass_minute(world) }
+  expect kingdom.vigor == vigor + 100 and kingdom.is_forced
+  kingdom.steer(world, :south)
+  _ = kingdom.pass_minute(world)
+  expect kingdom.vigor == vigor + 100 - 121 and kingdom.is_forced
+}

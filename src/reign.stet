@@ -28,11 +28,12 @@ pub type Reign {
 
 pub Reign is Bytes
 
-pub type Order = steer(Side) | camp | march
+pub type Order = steer(Side) | camp | march | change_pace
 
 pub fn Reign.new(take world: Planet) -> Reign {
   claim result.time == 0 and result.stores == 60 * 1000 and result.crops.reaped_at.is_empty()
   claim result.realm.vigor == 36 * 60 and result.realm.course == 5 and not result.realm.is_camped
+  claim not result.realm.is_forced and result.realm.stride is none
   claim result.record.entries == [Entry { cell: Cell { column: 0, row: 5 } }]
 
   Reign {
@@ -61,11 +62,16 @@ pub fn Reign.obey(edit self, order: Order) {
     rows_south = match order {
       :steer(:north) => -1
       :steer(:south) => 1
-      :camp | :march => 0
+      :camp | :march | :change_pace => 0
     }
 
     @realm.course == @realm.course_kept(@world, (old @realm.course + rows_south).clamp(0, 18))
       and @realm.is_camped == (order is :camp)
+      and @realm.is_forced == match order {
+        :change_pace => not old @realm.is_forced
+        :camp => false
+        :steer(_) | :march => old @realm.is_forced
+      }
   }
 
   // One order toward open ground always gets a barred kingdom moving.
@@ -79,6 +85,7 @@ pub fn Reign.obey(edit self, order: Order) {
     :steer(side) => @realm.steer(@world, side)
     :camp => @realm.set_camped(true)
     :march => @realm.set_camped(false)
+    :change_pace => @realm.change_pace()
   }
 }
 
@@ -108,17 +115,22 @@ pub fn Reign.pass_minute(edit self) {
     other == @realm.cell or @crops.reaped_at.get(other) == (old @crops).reaped_at.get(other)
   }
 
-  // Dawn outruns the kingdom near the equator, and the kingdom outruns it near the poles.
+  // The kingdom never gains on the dawn at the equator, and outruns it near the poles.
   claim if old @stores == 0 or (old self).is_resting() {
     @realm.place() == (old @realm).place()
   } else {
-    kingdom.is_fair_march((old @realm).place(), @realm.place())
+    kingdom.is_fair_march((old @realm).place(), @realm.place(), (old @realm).is_quickened())
   }
 
   // Nothing but the land has a say in how the kingdom walks, so the walk can be foretold.
   claim if old @stores > 0 { @realm == (old @realm).a_minute_later(@world) }
 
-  // Time changes no order, except that a barred kingdom drops its course.
+  // Time changes no order, except that a barred kingdom drops its course and spent legs ease the
+  // pace.
+  claim if @realm.is_forced != old @realm.is_forced {
+    old @realm.is_forced and old @realm.vigor < 120
+  }
+
   claim @realm.is_camped == old @realm.is_camped
   claim @realm.course == @realm.course_kept(@world, old @realm.course)
 

@@ -134,3 +134,16 @@ test "the sun gains on the freshest legs with each step along the equator" {
     expect 43 <= game.sun_height() <= 45
   }
 }
+
+test "the sun gains on a forced march too, with each step along the equator" {
+  for column in 0..48 {
+    cell = Cell { column, row: 9 }
+    if not first_planet.is_open(cell) or first_planet.step(cell, :west) is none { continue }
+
+    // It sets out at sunrise, and takes a minute longer than the dawn.
+    var game = reign_at(cell, 30 * column)
+    game.obey(:change_pace)
+    while game.realm.cell == cell { game.pass_minute() }
+    expect 14 <= game.sun_height() <= 15
+  }
+}
