@@ -49,16 +49,14 @@ pub fn stores_and_legs(game: Reign) {
   marching = upkeep.appetite(game.time, false) * sky.day
   color = climate_color(if game.stores < marching / 2 { :heat } else { :mild })
   sacks = game.stores.ceil_div(loaves_per_sack).with_noun("sack", "sacks")
+  pace = if game.realm.is_forced { "Forced " } else { "Legs " }
   ui.row(() => {
     stores = [run("Stores ")] + bar(game.stores, days_in_full_bar * marching, 16, color) + [
       run(" {sacks}", Style { bold: true }),
       run(", eating {daily / loaves_per_sack} a day", muted),
     ]
     ui.styled_text(stores, wraps: false, width: :fill)
-    ui.styled_text(
-      [run("Legs ")] + bar(game.realm.vigor, legs.full_vigor, 12, :green),
-      wraps: false,
-    )
+    ui.styled_text([run(pace)] + bar(game.realm.vigor, legs.full_vigor, 12, :green), wraps: false)
   })
 }
 
@@ -181,6 +179,7 @@ fn open_sides(game: Reign) -> Str {
 fn calm_news(game: Reign) -> Text {
   harvest = game.record.latest().harvest
   if harvest > 0 { return "Reaped {harvest.with_noun("sack", "sacks")}." }
+  if game.realm.is_forced { return "Forced march! The legs tire fast." }
 
   row = game.realm.cell.row
   lead = globe.column_width / sky.dawn_speed - legs.step_minutes(row, row, game.realm.vigor)

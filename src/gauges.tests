@@ -333,3 +333,19 @@ test "the herald's line fits in 80 columns, wherever and whenever it's read" {
 
   expect widest <= 80
 }
+
+test "a forced march takes the place of the herald's news of the latitude, and of no other" (
+  seed: u32,
+) {
+  for game in safe_reigns(seed) {
+    if first_spoiling(game) is not none or game.is_resting() { continue }
+    said = line_of(:herald, game)
+    if game.record.latest().harvest > 0 {
+      expect said.starts_with("Reaped")
+    } else if game.realm.is_forced {
+      expect said == "Forced march! The legs tire fast."
+    } else {
+      expect said.starts_with("At this latitude")
+    }
+  }
+}

@@ -91,9 +91,11 @@ fn map_page(edit state: App) {
   }
 
   camp = if state.game.realm.is_camped { "march" } else { "camp" }
+  pace = if state.game.realm.is_forced { "ease pace" } else { "force pace" }
   key_line([
     ("↑↓", "steer"),
     ("Space", camp),
+    ("f", pace),
     ("p", "pause"),
     ("c", "chronicle"),
     ("?", "help"),
@@ -111,6 +113,7 @@ fn map_page(edit state: App) {
     state.game.obey(if state.game.realm.is_camped { :march } else { :camp })
   }
 
+  if ui.is_pressed(:char('f')) { state.game.obey(:change_pace) }
   if ui.is_pressed(:char('p')) { state.is_paused = not state.is_paused }
   if ui.is_pressed(:char('c')) { state.open_chronicle() }
   if ui.is_pressed(:char('?')) { state.page = :help }
@@ -211,6 +214,7 @@ fn help_dialog(edit state: App) {
   ui.dialog("help", "The Kingdom of Dawn", width: :fixed(72), () => {
     for line in help_lines { ui.label(line) }
     key_line([("↑↓", "set the course, a row for each press"), ("Space", "camp, or march on")])
+    key_line([("f", "force the pace, or ease it: quicker steps, but the legs tire fast")])
     key_line([("c then b", "read your best reigns"), ("q", "save and quit, or give up")])
     key_line([("Enter", if state.game.time == 0 { "begin the reign" } else { "go on" })])
     for key in [Key.enter, :char(' '), :escape, :char('?')] {
