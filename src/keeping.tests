@@ -480,6 +480,11 @@ test "of two windows that open a planet at once one plays, and --annals works al
   })
 }
 
+fn saved_book() -> Book {
+  encoded = read_file_bytes(first_file) else panic("it wasn't saved")
+  Book.decode(encoded) else panic("it's damaged")
+}
+
 // The game wrote this before it had a forced march. A camp at minute 0 had given out, and the next
 // reign was put down at minute 100 with no orders.
 const file_before_forced_march: [u8] = embed "../test/before-forced-march.reigns"
@@ -500,7 +505,28 @@ test "reigns that were saved before there was a forced march are read, and go on
     expect not window.shows("given out")
     window.play_for(1)
     expect window.shows("given out") and not window.shows("not saved")
-    book = Book.decode(read_file_bytes(first_file) else panic("it wasn't saved"))
-    expect (book else panic("it's damaged")).annals.reigns.map(kept => kept.time) == [771, 552]
+    expect saved_book().annals.reigns.map(kept => kept.time) == [771, 552]
+  })
+}
+
+test "a pace that's forced as a day begins is still forced after a crash" with scenarios {
+  set_time_limit(120s)
+  on_machine(() => {
+    first = reign_until(120, orders: "ssss")
+    for (keys, minutes) in [
+      ("s".repeat(7), 480 - 120),
+      ("w".repeat(9), 1260 - 480),
+      ("w".repeat(5), 2870 - 1260),
+      ("f", 2940 - 2870),
+    ] {
+      first.press(keys)
+      first.play_for(minutes)
+    }
+
+    expect first.shows("Day 3")
+    first.interrupt(:signal(:kill))
+    second = Window.new("1")
+    expect second.shows("Paused.") and second.shows("Day 3") and second.shows("Forced ■")
+    expect saved_book().unfinished?.game.time == 2880
   })
 }

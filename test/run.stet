@@ -49,6 +49,7 @@ fn main() {
   var first = Window.new()
   first.press("", "begin the reign")
   first.press("\r", "Reaped 3 sacks.")
+  first.press("pf", "Forced")
   first.press("c", "The Chronicle of Planet 1")
 
   var refused = Window.new()
@@ -60,6 +61,7 @@ fn main() {
 
   var later = Window.new()
   later.press("", "Paused.")
+  later.press("", "Forced")
   later.press("qy", "Saved.")
   later.expect_exit(0)
 }
