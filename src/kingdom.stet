@@ -69,7 +69,7 @@ pub spec fn Kingdom.is_quickened(self) -> Bool {
 // Says how far a minute's march may take a kingdom, in arcminutes of longitude. Dawn does 15.
 pub spec fn is_fair_march(from: Place, to: Place, is_quickened: Bool) -> Bool {
   westward = (to.west - from.west).floor_mod(360 * 60)
-  is_equatorial = from.north.abs() < 8 * 60
+  is_equatorial = from.north.abs() < 8 * 60 or to.north.abs() < 8 * 60
   is_tropical = from.north.abs() < 16 * 60
   is_polar = from.north.abs() >= 64 * 60 and to.north.abs() >= 64 * 60
 
@@ -230,6 +230,7 @@ pub fn Kingdom.pass_minute(edit self, world: Planet) -> Progress {
 
   if @stride is some(stride) {
     proof share_of_a_minute(stride.walked, stride.minutes)
+    proof veer_stays_within_a_row(@cell.row - stride.to.row, stride.walked + 1, stride.minutes)
   }
 
   progress = @advance(world)
@@ -261,6 +262,13 @@ proof fn share_of_a_minute(walked: Int, minutes: Int) {
   spec share = 450 * (walked + 1) / minutes - 450 * walked / minutes
   claim 0 < share <= 50 and (minutes < 11 or share <= 45) and (minutes > 22 or share >= 20)
   claim (minutes < 31 or share <= 15) and (minutes < 33 or share < 15)
+}
+
+proof fn veer_stays_within_a_row(rows_north: Int, walked: Int, minutes: Int) {
+  require -1 <= rows_north <= 1 and 0 < walked <= minutes
+
+  spec northward = 480 * rows_north * walked / minutes
+  claim min(480 * rows_north, 0) <= northward <= max(480 * rows_north, 0)
 }
 
 fn Kingdom.advance(edit self, world: Planet) -> Progress {
