@@ -58,23 +58,27 @@ Everything is kept in `$XDG_STATE_HOME/dawn`, or else in `~/.local/state/dawn`. 
 - Each minute the stores gain the harvest that's due, and lose only that minute's food and what the sun spoils. Something spoils exactly when the sun, at the kingdom's place and time, is outside the safe strip. During a step, that place is as far between the two cells as the step has gone. The sun's height is the same on each side of the seam.
 - Stepping on a field yields its whole stock if it hasn't yielded in the last 24 hours, and otherwise nothing. No other row's fields are as rich as the equator's.
 - The kingdom never stands on a mountain or a sea. Each step leads one column west, veers toward the course if it can, and takes the time that was set when it began. The kingdom stops only in camp or when its way is barred, and then one side or the other is open, and one order that way gets it moving. There's an open side because each planet is checked for dead ends as it's made.
-- Less than 16° from the equator, the dawn gains on the kingdom in every minute of an ordinary step, however fresh the legs. A forced step along, onto or off the equator takes longer than the dawn does, and gains on it in no minute. At 64° or beyond, it marches fast enough for a lap in 18 hours, however tired they are, and the ice at 72° is open all the way around.
-- A step is quickened just when it begins at a forced pace with two hours in the legs. It takes three quarters of the ordinary time, rounded up, or 31 minutes where that would keep up with the dawn at the equator, and is always quicker than an ordinary one. The legs pay two hours as it begins, and at no other time, and never more than they have.
+- Less than 16° from the equator, the dawn is faster than the kingdom in every minute of an ordinary step, however fresh the legs. In a forced step along, onto or off the equator, the kingdom is never faster than the dawn, and is slower over the whole step.
+- At 64° or beyond, the kingdom marches fast enough for a lap in 18 hours, however tired the legs. The ice at 72° is open all the way around.
+- A step is quickened just when it begins at a forced pace with at least two hours left in the legs. It takes three quarters of the ordinary time, rounded up, or 31 minutes where that would keep up with the dawn at the equator, and is always quicker than an ordinary one. The legs pay two hours as it begins, and at no other time, and never more than they have.
 - A fresh reign isn't forced, and only the order to change pace forces it. It eases just by that order, by making camp, or as a step begins that the legs can't pay for. Without that order, every step takes the ordinary time and the legs only tire by the minute.
 - Time runs until the stores are empty, and then neither a minute nor an order changes anything. The passing of time opens the chronicle then, and not before.
 - The chronicle gains each cell that the kingdom reaches, with the sacks reaped there. It counts each minute once, and as rest, frost or heat just when it was. It never rewrites its route or an earlier step's figures, and splits into laps at the seam with nothing left out.
 - If you're safe and give no more orders, something first spoils at just the minute of the herald's forecast, and by the frost or heat that it named, unless the reign ends first. If it forecasts nothing, nothing spoils for two hours. When it finds that camping or marching on would keep you safe through that minute, that's true.
-- Five choices behind the screens are right: a field's look is what it would yield now, the way ahead follows the rule that the walk does, a barred kingdom is told just the sides that are open, the sun's needle is on a mark of the true climate, and the sun's figure is a safe one just when the kingdom is safe.
-- A save takes the reign as it stands, and changes neither it nor the annals. The bytes that are made of a planet's reigns read back as the same reigns, in every part, and the one that's taken up is the one that was read, paused on the map.
+- The screen is given the right facts: what each field would yield now, which way the kingdom will walk, and which sides are open when it's barred. The sun's needle is put on a mark of the true climate, and the sun's figure is a safe one just when the kingdom is safe.
+- A save takes an unfinished reign as it stands, once it's past minute 0, and changes neither it nor the annals. A planet's reigns, turned into bytes and back, are the same in every part. The reign that's taken up is the one that was read, paused on the map.
 - The annals hold at most five finished reigns, in order of rank. A reign goes in whole, above just those that it outranks, and only a sixth is dropped. No place ever goes to a shorter reign than it had.
-- As time passes, a reign enters the annals in the minute that it ends and in no other, and is no longer unfinished. Giving a reign up removes it and leaves the annals as they were.
-- A planet's file is replaced or removed only after locking the planet, reading the file, and finding nothing there but what this window had read or written. A save that has something to write succeeds just when its write does. `--annals` only reads.
+- A reign enters the annals, if it's among the best five, in the minute that it ends and in no other, and is then no longer unfinished. This is proved of one minute's step. That the running clock always takes that step is only tested.
+- Giving a reign up removes it and leaves the annals as they were.
+- A save first locks the planet and reads its file. It replaces or removes the file only if this window has already seen what's in it. That the lock is still held as it writes, and that reading notices a damaged file, are only tested.
+- A save that has something to write counts as made just when it was written. That a save goes ahead when nothing is wrong is only tested.
+- `--annals` only reads.
 
 ## Where the proofs stop
 - They take the sun's height as given, since it's worked out in floats. Every height is checked at run time to be within a right angle.
 - They say when something spoils and that the people always eat, but not how much of either, nor the exact stock of a field or minutes of an ordinary step.
 - They end before anything is drawn, and start after a key has become an order.
-- They don't cover when a save is made, that a planet's bytes go to its own file and come back from it, or what the disk and its locks do.
+- Saving, giving up and entering the annals are proved of the reigns that the window holds in memory. The proofs don't cover when a save is made, that a planet's bytes go to its own file and come back from it, or what the disk and its locks do.
 - They don't show that the drawing of planets ever finds one that passes its checks.
 
 ## What's only tested
