@@ -26,3 +26,22 @@ README.md or NOTES.md names or allows each of these. I tried them, and they coul
 - **If the state folder is removed during play, a second window can open the same planet.** Once that one has saved, the first can't.
 - **"Camp." or "March on." may put the harm off by only minutes.** Of 10,987 pieces of advice, 331 bought 10 minutes or less, which is a third of a second. None was false.
 - **A planet's file that's a link to another folder is refused.** The message says "access is denied" and speaks of package.stet, which a player can't act on. Nothing is lost, and a link to the whole state folder works.
+
+## 2027-01-07, at 778e552
+I looked where the review above didn't, and found no new bug. Its two bugs are still open, since the code hasn't changed.
+
+All of this was tried on the built program, on a pseudo-terminal:
+- **Job control.** Ctrl-Z, followed by `bg`, `kill`, `exit` or closing the terminal. The clock stood still, and the reign was saved each time.
+- **Long reigns.** A robot that I didn't commit played reigns of up to 22 days and 23 laps, with the forced pace. I took one up, paged through its chronicle and the annals, and let it end in fourth place among five others.
+- **The build from before the forced march.** Both builds list 45 reigns that it wrote in the same words. Five unfinished ones, taken up and steered alike in both, ended with the same chronicle. The older build calls a new file damaged and leaves it alone, as README.md says.
+- **Real saves, interrupted.** 150 kills and 120 SIGTERMs, each within about 12 ms of y or g, on a planet with full annals. Nothing that was saved was lost.
+- **The state folder.** A limit on file size; a folder, a pipe or a dangling link in place of a planet's file; stray files; paths with spaces, a newline or bytes that aren't UTF-8; and the folder swapped for a copy during play.
+- **Keys and the clock.** Pastes, other encodings of the arrows, Alt and broken escape sequences. A reign took the same real time at 80 by 24, at 400 by 120, and with a key held.
+
+### For the owner to decide
+None of these breaks a written rule, and none loses anything.
+
+- **The herald's warning is pale yellow on the terminal's own background.** It's drawn in rgb(255, 214, 110), or color 221, and sets no background. On a white terminal that works out to a contrast of 1.4 to 1, for a line that has to be read in under four seconds. NO_COLOR avoids it.
+- **"Paused" reads the same in frost or heat as when all is safe.** NOTES.md allows this. On planet 1, press no key until it scorches, then q and y. `dawn 1` opens on "Paused. You can set a course, and press p to go on.", though the kingdom is barred and the sun is at 42°. README.md teaches that no warning after "Paused" means safety, and here the line gives neither the loss nor the barrier. The sun's gauge does show the heat.
+- **"not saved" can stay up when nothing is unsaved.** Let the first save on a planet fail, and give the reign up. The fresh reign says "not saved", though q and y then quit with 0.
+- **A save that's dated in the future keeps winning plain `dawn`.** NOTES.md says that it goes by the computer's clock. With planet 3's save dated a day ahead, as after a clock was put back, I saved planet 1, and plain `dawn` took up planet 3.
