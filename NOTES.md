@@ -16,6 +16,7 @@
 11. No crash, failed save or second window costs me anything that was already saved.
 12. The legs pay once for each step that's quickened, and never more than they have.
 13. If I never press f, every reign goes as it did before there was a forced march, including those that I'd already saved.
+14. A frozen terminal never costs me a reign.
 
 ## Other rules
 - The map runs from 72°N to 72°S in 19 rows, and around in 48 columns. Its top and bottom rows are open ice with no fields, and the kingdom can't go beyond them.
@@ -41,6 +42,8 @@
 - Each of the herald's lines fits in 80 columns, and so does "Paused" with its warning.
 - A lap runs from the seam to the seam, however long it takes.
 - Time stands still in the help, in the chronicle, in the annals and at the questions that q asks during a reign.
+- Keys act at once behind a frozen terminal, so q and y or Ctrl-C saves then, and the game exits when the terminal reads again. A freeze alone doesn't save.
+- After a signal, a frozen terminal has 3 seconds to read again. If it doesn't, the game ends and leaves its screen there.
 - Quitting with q prints the planet's number and the present reign's totals, if that reign has begun. "Saved." follows only if it's unfinished and everything was saved. Ctrl-C and signals print nothing, unless the save fails, and then the exit status is 1.
 - Giving a reign up is saved at once, so a crash doesn't bring it back.
 - After a reign, q asks nothing. If the reign couldn't be saved, q tries again and quits, with the reason and exit status 1.

@@ -46,6 +46,8 @@ The time runs until the first minute that would spoil something. "Camp." on the 
 ## Keeping your reigns
 Each planet keeps one unfinished reign. It's saved by q and y, by Ctrl-C, by SIGTERM, by closing the terminal, and at the start of each day in case of a crash. It's taken up paused, at the minute it was saved. A reign at minute 0 isn't saved.
 
+If the terminal stops taking output, as a stalled connection does, the clock stands still, and goes on from there when it reads again. Keys and signals still act. The game can only tell once whatever lies between it and your screen is full, so behind a connection that buffers a lot, the clock runs on for longer.
+
 When the stores give out, the reign enters its planet's annals, which keep the five best with their whole chronicles. The longer in minutes ranks higher, then the one that reaped more, then the one that ended first. A reign that was given up never enters.
 
 Everything is kept in `$XDG_STATE_HOME/dawn`, or else in `~/.local/state/dawn`. Planet 42's reigns are in planet-42.reigns, and planet-42.lock is an empty file that a window locks.
@@ -86,6 +88,7 @@ Everything is kept in `$XDG_STATE_HOME/dawn`, or else in `~/.local/state/dawn`. 
 - The map is compared, character by character, with the land and the light at each place, in every season and across the seam. The strip is checked to show without color, and in 256 colors.
 - The chronicle's page, with its route, marks and figures, is compared with a separate diary of the reign.
 - The gauges, the herald, the keys and the command line are tried on a simulated terminal. One script plays the built program.
+- A terminal that freezes is simulated, with random keys and each way of leaving, and a second script freezes the built program's.
 - The words of a warning, and that its advice is given whenever it would work, are compared with reigns that are played on from random places and times. The advice to camp for the dusk or the dawn is followed in every row and season. The herald's lines are measured against 80 columns.
 - A planet is checked as it's made for a way from all open ground to both poles. That check is tested against a separate search.
 - Saving, taking up, the refusals and `--annals` are played on a simulated machine, with kills, power cuts, a failing disk, signals during a save and two windows at once. A reign that's taken up is compared with one that was only paused.
@@ -105,4 +108,5 @@ Everything is kept in `$XDG_STATE_HOME/dawn`, or else in `~/.local/state/dawn`. 
 | shelf, open_book | The files and locks, and the rule for saving over a file |
 | app, view | The pages and the keys |
 | map_view, gauges, chronicle_view, words | What the pages show |
+| backlog | What's drawn and the terminal hasn't yet taken |
 | main | The command line and the terminal |

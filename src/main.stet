@@ -2,9 +2,11 @@
 import cli
 import io
 import screen_io { ScreenIo }
+import tasks
 import terminal
 import extra/term_ui as ui
 import ./app { App }
+import ./backlog
 import ./chronicle_view
 import ./open_book { OpenBook }
 import ./shelf { HeldLocks, Locks }
@@ -32,8 +34,27 @@ claim never uses shelf.write except [OpenBook.save]
 // How long the program has to finish after a signal such as SIGTERM.
 const time_to_stop = 5s
 
+// How much of that a frozen terminal gets, to read again and be put back.
+const time_to_thaw = 3s
+
 // Takes over the terminal, runs the view until it ends, and then puts the terminal back.
 fn run_on_screen(edit state: App) -> ui.Ending {
+  (ending, received) = tasks.cancel_when(
+    () => with Stdout = backlog.Output {} {
+      terminal.full_screen(time_to_stop, screen => run_view(edit state, screen))
+    },
+    backlog.keep_sending,
+  )
+
+  signal = received else return ending
+
+  // If a signal stopped the program, it exits by that signal once main has returned, unless it has
+  // a failed save to report.
+  if state.reason_unsaved() is none { Signals.exit_with_signal(signal) }
+  :interrupted
+}
+
+fn run_view(edit state: App, screen: terminal.Screen) -> ui.Ending {
   // In 16 colors the land and its light run together, and the map reads better with none.
   palette = terminal.palette(:output)
   options = ui.Options {
@@ -41,25 +62,16 @@ fn run_on_screen(edit state: App) -> ui.Ending {
     palette: if palette is :ansi16 { :no_color } else { palette },
   }
 
-  (ending, received) = terminal.full_screen(time_to_stop, screen => with ScreenIo = screen.io() {
-    ended = ui.run(
-      edit state,
-      options,
-      (edit draft, edit provider) => with ui.View = edit provider { view.show(edit draft) },
-    )
-
-    // The view saves before it quits. This save comes before the terminal is put back, since a
-    // second Ctrl-C would then kill the program.
-    if ended is :interrupted { as_cleanup(() => state.save()) }
-    ended
-  })
-
-  // If a signal stopped the program, it exits by that signal once main has returned, unless it has
-  // a failed save to report.
-  if received is some(signal) and state.reason_unsaved() is none {
-    Signals.exit_with_signal(signal)
+  ending = with ScreenIo = screen.io(), ScreenIo = backlog.Screen {} {
+    ui.run(edit state, options, (edit draft, edit provider) => with ui.View = edit provider {
+      view.show(edit draft)
+    })
   }
 
+  // The view saves before it quits. This save comes before the terminal is put back, since that may
+  // never end, and a second Ctrl-C would then kill the program.
+  if ending is :interrupted { as_cleanup(() => state.save()) }
+  if not backlog.catch_up() { _ = tasks.uncanceled(time_to_thaw, backlog.catch_up) }
   ending
 }
 

@@ -2,6 +2,7 @@
 import extra/term_ui as ui
 import extra/tui { Key, Run, Style }
 import ./app { App, Bookmark }
+import ./backlog { Backlog }
 import ./chronicle_view
 import ./gauges
 import ./globe
@@ -102,7 +103,11 @@ fn map_page(edit state: App) {
     ("q", "quit"),
   ])
 
-  if state.is_running() and ui.every("clock", beat) { state.pass_minutes(minutes_per_beat) }
+  // A beat is skipped while the terminal has yet to take what was drawn.
+  if state.is_running() and ui.every("clock", beat) and Backlog.is_empty() {
+    state.pass_minutes(minutes_per_beat)
+  }
+
   for (order, keys) in order_keys {
     for key in keys {
       if ui.is_pressed(key) { state.game.obey(order) }
