@@ -140,3 +140,10 @@ test "a reign that's left alone through a freeze ends at the minute that it woul
   expect play_with_freeze(66, 30s, size: (20, 3)) == 0
   expect shelf.read(1).annals.reigns.map(kept => kept.time) == [771]
 }
+
+test "a reign is saved before Ctrl-Z gives the terminal to the shell, where it may freeze" {
+  run_as_written()
+  Stdin.after(time_of(4), "\x1a")
+  Signals.after(5s, :term)
+  expect play_with_freeze(6, 1h) == 130 and saved_reign().time == 4
+}
