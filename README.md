@@ -44,7 +44,7 @@ While you're safe, the herald warns just when frost or heat would come within tw
 The time runs until the first minute that would spoil something. "Camp." on the march, or "March on." in camp, is added if that one order would keep you safe through that minute. If there's neither, try another course. The warning also follows "Paused", so you can stop the clock and steer until it goes away.
 
 ## Keeping your reigns
-Each planet keeps one unfinished reign. It's saved by q and y, by Ctrl-C, by SIGTERM, by closing the terminal, and at the start of each day in case of a crash. It's taken up paused, at the minute it was saved. A reign at minute 0 isn't saved.
+Each planet keeps one unfinished reign. It's saved by q and y, by Ctrl-C, by Ctrl-Z, by SIGTERM, by closing the terminal, and at the start of each day in case of a crash. It's taken up paused, at the minute it was saved. A reign at minute 0 isn't saved.
 
 If the terminal stops taking output, as a stalled connection does, the clock stands still, and goes on from there when it reads again. Keys and signals still act. The game can only tell once whatever lies between it and your screen is full, so behind a connection that buffers a lot, the clock runs on for longer.
 

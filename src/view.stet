@@ -60,6 +60,12 @@ pub fn show(edit state: App) {
   if ui.is_pressed(:char('q')) {
     if state.game.is_over() { save_and_quit(edit state) } else { state.question = :leave }
   }
+
+  // Ctrl-Z goes on to stop the program, which may never get the terminal back if that freezes.
+  ui.intercept_keys(event => {
+    if event is :key(:char('z'), :ctrl) { state.save() }
+    false
+  })
 }
 
 // Keeps a page together in the middle of a large screen.
