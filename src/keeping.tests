@@ -1,5 +1,7 @@
 // These tests run several copies of the program on a simulated machine, one after another or at
 // once. The numbered cases are the owner's.
+import file_details
+import io
 import sim
 import tasks
 import unix
@@ -528,5 +530,58 @@ test "a pace that's forced as a day begins is still forced after a crash" with s
     second = Window.new("1")
     expect second.shows("Paused.") and second.shows("Day 3") and second.shows("Forced ■")
     expect saved_book().unfinished?.game.time == 2880
+  })
+}
+
+const folder: Path = "/state/dawn"
+
+// Saves a reign at minute 100, with the state folder as a link to /disk/reigns.
+fn on_machine_with_linked_folder(scene: fn()) {
+  on_machine(() => {
+    io.make_folders("/disk/reigns")
+    io.make_folders("/state")
+    file_details.make_symlink("/disk/reigns", folder)
+    reign_until(100).put_down()
+    scene()
+  })
+}
+
+test "a state folder whose disk is away is refused, and its reign goes on when it's back"
+    with scenarios {
+  on_machine_with_linked_folder(() => {
+    io.rename("/disk/reigns", "/disk/away")
+    for arguments in ["--annals", "", "1"] {
+      refused = Window.new(arguments)
+      expect refused.ending().0 == 1 and refused.process.stdout() == ""
+      expect refused.process.stderr() == "dawn: /state/dawn is a link that leads nowhere\n"
+    }
+
+    fresh = Window.new("--new")
+    expect fresh.shows("begin the reign")
+    fresh.press("q")
+    expect fresh.ending() == (0, "")
+
+    io.rename("/disk/away", "/disk/reigns")
+    Window.new("1").put_down()
+    expect saved_book().unfinished?.game.time == 100
+  })
+}
+
+test "a file that's put back during play is left alone, and no other window is blamed"
+    with scenarios {
+  on_machine(() => {
+    reign_until(100).put_down()
+    backup = read_file_bytes(first_file) else panic("it wasn't saved")
+    second = Window.new("1")
+    second.press("p")
+    second.play_for(50)
+    second.put_down()
+
+    third = Window.new("1")
+    write_file(first_file, backup)
+    third.press("qyy")
+    expect third.ending().0 == 1 and read_file_bytes(first_file) == backup
+    expect third.process.stderr()
+      == "dawn: can't save: planet 1's file has changed since this window read it\n"
   })
 }
