@@ -585,3 +585,69 @@ test "a file that's put back during play is left alone, and no other window is b
       == "dawn: can't save: planet 1's file has changed since this window read it\n"
   })
 }
+
+type Obstacle = gone | link_to_gone | link_to_itself | disk_is_file | mode(Int) | disk_mode(Int)
+
+fn put_in_the_way(obstacle: Obstacle) {
+  match obstacle {
+    :gone => io.rename("/disk", "/away")
+    :link_to_gone => {
+      io.rename("/disk/reigns", "/away")
+      file_details.make_symlink("/nowhere", "/disk/reigns")
+    }
+    :link_to_itself => {
+      io.rename("/disk/reigns", "/away")
+      file_details.make_symlink("/disk/reigns", "/disk/reigns")
+    }
+    :disk_is_file => {
+      io.rename("/disk", "/away")
+      write_file("/disk", "")
+    }
+    :mode(mode) => file_details.chmod("/disk/reigns", mode)
+    :disk_mode(mode) => file_details.chmod("/disk", mode)
+  }
+}
+
+test "whatever is in the way of a saved reign, it's either found or its folder is named"
+    with scenarios {
+  set_time_limit(120s)
+  obstacle = match each(0..3) {
+    0 => each(Obstacle.gone, :link_to_gone, :link_to_itself, :disk_is_file)
+    1 => :mode(each(0..8) * 0o100)
+    else => :disk_mode(each(0..8) * 0o100)
+  }
+
+  is_in_reach = obstacle is :mode(0o500 | 0o700) | :disk_mode(0o100 | 0o300 | 0o500 | 0o700)
+  on_machine_with_linked_folder(() => {
+    put_in_the_way(obstacle)
+    for arguments in ["--annals", "", "1"] {
+      window = Window.new(arguments)
+      if is_in_reach {
+        expect window.shows(if arguments == "--annals" { "unfinished." } else { "Paused." })
+        window.process.signal(:kill)
+      } else {
+        expect window.ending().0 == 1 and window.process.stdout() == ""
+        expect window.process.stderr().lines() is [line]
+          and line.starts_with("dawn: /state/dawn")
+          and not line.contains("planet-")
+      }
+    }
+
+    expect Window.new("--new").shows("begin the reign")
+  })
+}
+
+test "a state folder that isn't there or can't be made has no reigns, and the game plays"
+    with scenarios {
+  state_home = each("/missing", "/file", "/file/below", "/sealed", "/crowded", "/empty")
+  on_machine(state_home, () => {
+    write_file("/file", "")
+    write_file("/crowded/dawn", "")
+    io.make_folders("/empty/elsewhere")
+    file_details.make_symlink("/empty/elsewhere", "/empty/dawn")
+    io.make_folders("/sealed")
+    file_details.chmod("/sealed", 0o500)
+    expect printed_annals() == ["No reigns yet."]
+    for arguments in ["", "1"] { expect Window.new(arguments).shows("begin the reign") }
+  })
+}

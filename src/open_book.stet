@@ -11,7 +11,10 @@ pub type OpenBook {
 // If nothing can be written, the planet opens without its lock, and each save tries for that again.
 pub fn OpenBook.open(planet_number: Int) -> OpenBook {
   claim if succeeds { result.on_disk == [result.book] }
-  claim if succeeds and shelf.read never failed {
+
+  // A planet never opens on a guess. Its folder was looked into, and its book is what was read.
+  claim if succeeds { shelf.planets returned _ }
+  claim if succeeds {
     last shelf.read(planet_number) returned found and identical(result.book, found)
   }
 
