@@ -52,6 +52,6 @@
 - A chronicle in the annals opens at its last lap, and isn't called a new best. The annals have no key that leads straight to the map, but q works there.
 - A title that wouldn't fit in 80 columns, for a very long planet number, leaves out "The Chronicle of".
 - A finished reign that couldn't be saved is tried again with each later save, even after n. Its planet stays open in that window until then.
-- A save is never made over a file that was damaged, or saved by another window, since this window read it. That counts as a failed save.
+- A save is never made over a file that was damaged or changed, by another window or anything else, since this window read it. That counts as a failed save.
 - A planet's file that's there but can't be read is refused as a damaged one is. `--annals` doesn't say "No reigns yet." if it met either.
-- If the state folder can't even be looked into, a planet begins afresh, as if nothing were kept.
+- A state folder counts as one that can't be read if it can't be listed, if its files can't be reached, or if a folder above it can't be entered. An ordinary file in its place, or a broken link above it, counts as no folder.

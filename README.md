@@ -53,6 +53,8 @@ When the stores give out, the reign enters its planet's annals, which keep the f
 Everything is kept in `$XDG_STATE_HOME/dawn`, or else in `~/.local/state/dawn`. Planet 42's reigns are in planet-42.reigns, and planet-42.lock is an empty file that a window locks.
 - A planet that's open in one window is refused in another. Other planets and `--annals` still work.
 - A planet whose file is damaged is refused, and the file is named and left alone. Move it away to play there again. `--annals` names it, lists the rest and exits with 1.
+- If the state folder is a link that leads nowhere, or can't be read, `dawn`, `dawn 42` and `--annals` name it and exit with 1. `--new` still plays.
+- A missing disk can still look like no reigns, since a folder that simply isn't there has none. That happens if the disk is mounted at the state folder or above it, or if the link to it is above it.
 - Files from before the forced march are read as they were. An older build can't read what this one saves, and calls it damaged.
 - If a save fails, the game goes on, and the top line says "not saved" until one succeeds. Leaving with anything unsaved prints the reason and exits with 1.
 
@@ -72,6 +74,7 @@ Everything is kept in `$XDG_STATE_HOME/dawn`, or else in `~/.local/state/dawn`. 
 - The annals hold at most five finished reigns, in order of rank. A reign goes in whole, above just those that it outranks, and only a sixth is dropped. No place ever goes to a shorter reign than it had.
 - A reign enters the annals, if it's among the best five, in the minute that it ends and in no other, and is then no longer unfinished. This is proved of one minute's step. That the running clock always takes that step is only tested.
 - Giving a reign up removes it and leaves the annals as they were.
+- A planet that's asked for or taken up opens only after its folder has been looked into, and with just what was read of its file. Telling a folder that's out of reach from one that isn't there is only tested.
 - A save first locks the planet and reads its file. It replaces or removes the file only if this window has already seen what's in it. That the lock is still held as it writes, and that reading notices a damaged file, are only tested.
 - A save that has something to write counts as made just when it was written. That a save goes ahead when nothing is wrong is only tested.
 - `--annals` only reads.
@@ -92,6 +95,7 @@ Everything is kept in `$XDG_STATE_HOME/dawn`, or else in `~/.local/state/dawn`. 
 - The words of a warning, and that its advice is given whenever it would work, are compared with reigns that are played on from random places and times. The advice to camp for the dusk or the dawn is followed in every row and season. The herald's lines are measured against 80 columns.
 - A planet is checked as it's made for a way from all open ground to both poles. That check is tested against a separate search.
 - Saving, taking up, the refusals and `--annals` are played on a simulated machine, with kills, power cuts, a failing disk, signals during a save and two windows at once. A reign that's taken up is compared with one that was only paused.
+- Broken links and each mode of the state folder are put in the way of a saved reign.
 - A file that was saved before there was a forced march is listed, taken up and played to its end.
 - A file is cut and changed at every byte, to see that the damage is noticed.
 - Which reign was saved last, which planet is drawn, the pages of the annals and "A new best!" are tried on examples, and each page is measured against 80 by 24.

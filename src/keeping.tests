@@ -397,8 +397,7 @@ const camp_unfinished: List<Text> = [
   "Planet 1, unfinished. {long_camp}",
 ]
 
-// Waits for a text on the screen, and kills the program if it doesn't come, as when a failing disk
-// has hidden the folder and the game has begun afresh.
+// Waits for a text on the screen, and kills the program if it doesn't come.
 fn Window.comes_to_show(self, text: Str) -> Bool {
   for _ in 0..600 {
     if @shows(text) { return true }
@@ -482,8 +481,8 @@ test "of two windows that open a planet at once one plays, and --annals works al
   })
 }
 
-fn saved_book() -> Book {
-  encoded = read_file_bytes(first_file) else panic("it wasn't saved")
+fn saved_book(file: Str = first_file) -> Book {
+  encoded = read_file_bytes(file) else panic("it wasn't saved")
   Book.decode(encoded) else panic("it's damaged")
 }
 
@@ -563,7 +562,7 @@ test "a state folder whose disk is away is refused, and its reign goes on when i
 
     io.rename("/disk/away", "/disk/reigns")
     Window.new("1").put_down()
-    expect saved_book().unfinished?.game.time == 100
+    expect saved_book("/disk/reigns/planet-1.reigns").unfinished?.game.time == 100
   })
 }
 

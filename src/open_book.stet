@@ -18,12 +18,9 @@ pub fn OpenBook.open(planet_number: Int) -> OpenBook {
     last shelf.read(planet_number) returned found and identical(result.book, found)
   }
 
-  is_locked = try_to_lock(planet_number)
-  book = shelf.read(planet_number) catch problem {
-    if is_locked or shelf.is_file_seen(planet_number) { fail problem }
-    Book.new(planet_number)
-  }
-
+  _ = shelf.planets()  // This refuses a folder that's out of reach.
+  try_to_lock(planet_number)
+  book = shelf.read(planet_number)
   OpenBook { book, on_disk: [book] }
 }
 
@@ -31,7 +28,7 @@ pub fn OpenBook.open(planet_number: Int) -> OpenBook {
 // read can't say when it was saved, and doesn't stop the others from being played.
 pub fn OpenBook.open_latest() -> OpenBook {
   var saves = List<(Moment, Int)>()
-  for planet_number in shelf.planets() catch _ { [] } {
+  for planet_number in shelf.planets() {
     book = shelf.read(planet_number) catch _ { continue }
     if book.unfinished is some(unfinished) { saves.push((unfinished.saved_at, planet_number)) }
   }
@@ -49,20 +46,17 @@ pub fn OpenBook.open_blank(except: [Int] = []) -> OpenBook {
     planet_number = Random.below(range)
     range += 1
     if except.has(planet_number) or shelf.is_file_seen(planet_number) { continue }
-    _ = try_to_lock(planet_number) catch _ { continue }
+    try_to_lock(planet_number) catch _ { continue }
     book = Book.new(planet_number)
     return OpenBook { book, on_disk: [book] }
   }
 }
 
 // Fails only if another window has the lock.
-fn try_to_lock(planet_number: Int) -> Bool {
+fn try_to_lock(planet_number: Int) {
   shelf.lock(planet_number) catch problem {
     if problem is :in_use(_) { fail problem }
-    return false
   }
-
-  true
 }
 
 pub fn OpenBook.is_saved(self) -> Bool { @on_disk == [@book] }
@@ -88,7 +82,7 @@ pub fn OpenBook.save(edit self) {
   if @is_saved() { return }
   shelf.lock(@book.planet_number)
 
-  // Another window may have been here while this one had no lock.
+  // Another window may have been here while this one had no lock, or a backup been put back.
   found = shelf.read(@book.planet_number)
   if not found.is_blank() and not @on_disk.has(found) { fail Problem.changed(@book.planet_number) }
 

@@ -9,15 +9,17 @@ pub type Problem =
   | changed(planet_number: Int)
   | damaged(file: Text)
   | no_folder
+  | broken_link(folder: Text)
   | failed(io.Error)
 
 pub Problem is Shown {
   fn text(self) -> LogLine {
     match self {
       :in_use(number) => "planet {number} is open in another window"
-      :changed(number) => "planet {number} has been saved by another window"
+      :changed(number) => "planet {number}'s file has changed since this window read it"
       :damaged(file) => "{system.unquoted_line(file)} is damaged"
       :no_folder => "neither XDG_STATE_HOME nor HOME names a folder"
+      :broken_link(dir) => "{system.unquoted_line(dir)} is a link that leads nowhere"
       :failed(e) => "{system.unquoted_line(e.unquoted())}"
     }
   }
@@ -34,13 +36,11 @@ fn folder() -> Path {
 
 fn file_of(planet_number: Int) -> Path { "{folder()}/planet-{planet_number}.reigns" }
 
-// Returns the numbers of the planets that have a file, from the lowest.
+// Returns the numbers of the planets that have a file, from the lowest. Fails if the folder is out
+// of reach, since it may then hold anything.
 pub fn planets() -> List<Int> {
   dir = folder() catch _ { return [] }
-  names = io.list_names(dir) catch e {
-    if e.reason is :missing | :not_folder { return [] }
-    fail Problem.failed(e)
-  }
+  names = names_in(dir) catch io.Error(e) { fail Problem.failed(io.error(dir, e.reason)) }
 
   names
     .filter_map(name => {
@@ -53,6 +53,17 @@ pub fn planets() -> List<Int> {
     .sorted()
 }
 
+fn names_in(dir: Path) -> List<Text> {
+  if not io.exists(dir) { return [] }
+  target = io.stat(dir) else fail Problem.broken_link(dir.display())
+  if target.kind is not :folder { return [] }
+
+  // A folder's mode can let its files be listed, and yet not be reached.
+  names = io.list_names(dir)
+  if names.first() is some(name) { _ = io.exists("{dir}/{name}") }
+  names
+}
+
 // Returns false if the folder can't be looked into.
 pub fn is_file_seen(planet_number: Int) -> Bool {
   io.exists(file_of(planet_number)) catch _ { false }
@@ -60,9 +71,9 @@ pub fn is_file_seen(planet_number: Int) -> Bool {
 
 // Returns a blank book if the planet has no file.
 pub fn read(planet_number: Int) -> Book {
-  file = file_of(planet_number)
+  file = file_of(planet_number) catch _ { return Book.new(planet_number) }
   encoded = io.read(file) catch e {
-    if e.reason is :missing { return Book.new(planet_number) }
+    if e.reason is :missing | :not_folder { return Book.new(planet_number) }
     fail Problem.failed(e)
   }
 
