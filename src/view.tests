@@ -407,17 +407,50 @@ test "a paused player can try a course, and see whether it's safe" {
   expect player.herald() == paused
 }
 
-test "the paused line has the warning's advice, and no warning once the harm has come" {
+test "the paused line has the warning's advice, and the loss once the harm has come" {
   (minute, line) = each(
     (129, "{paused} Heat in 0:01. March on."),
     (10, "{paused} Heat in 2:00. March on."),
-    (130, paused),
+    (100, "{paused} Heat in 0:30. March on."),
+    (130, "Paused. Scorching! Losing 2 sacks an hour."),
+    (160, "Paused. Scorching! Losing 4 sacks an hour."),
   )
   var player = Player.new()
   player.press(" ")
   player.skip_to(minute)
   player.press("p")
   expect player.herald() == line
+}
+
+test "the paused line tells of a barrier, and then of the warning or the loss" {
+  (minute, line) = each(
+    (100, paused),
+    (230, "Paused. Barred! Steer south."),
+    (258, "Paused. Barred! Steer south. Heat in 1:44."),
+    (430, "Paused. Barred! Steer south. Scorching! Losing 6 sacks an hour."),
+  )
+  var player = Player.new()
+  player.skip_to(minute)
+  player.press("p")
+  expect player.herald() == line
+}
+
+test "a reign that's taken up barred and scorching says so, until it's steered clear" {
+  var player = Player.new()
+  player.skip_to(430)
+  player.press("qy")
+  var taken_up = Player.new()
+  expect taken_up.herald() == "Paused. Barred! Steer south. Scorching! Losing 6 sacks an hour."
+  taken_up.press("s")
+  expect taken_up.herald() == "Paused. Scorching! Losing 6 sacks an hour."
+}
+
+test "the paused line tells of frost" {
+  var player = Player.new()
+  player.press(up.repeat(5))
+  player.skip_to(200)
+  player.press("p")
+  expect player.herald() == "Paused. Freezing! Losing 3 sacks an hour."
 }
 
 test "g gives a saved reign up for good, from any page, and begins afresh" {
