@@ -144,6 +144,18 @@ fn news(game: Reign) -> Text {
   }
 }
 
+const calm_pause = "Paused. You can set a course, and press p to go on."
+
+// This takes the herald's place while the game is paused.
+pub fn paused_line(game: Reign) -> Text {
+  // If it says only that I can set a course and go on, I'm safe, and my way is open.
+  claim if result == calm_pause {
+    upkeep.harm(game.sun_height()) == 0 and not game.realm.is_barred(game.world)
+  }
+
+  with_warning(calm_pause, game)
+}
+
 fn loss(height: sky.Height) -> Text {
   proved require sky.climate(height) is not :mild
 
@@ -159,7 +171,7 @@ fn warning(game: Reign) -> Text? {
   if game.realm.is_camped { "{when} March on." } else { "{when} Camp." }
 }
 
-pub fn with_warning(line: Str, game: Reign) -> Text {
+fn with_warning(line: Str, game: Reign) -> Text {
   if warning(game) is some(warned) { "{line} {warned}" } else { line }
 }
 

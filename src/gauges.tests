@@ -40,10 +40,12 @@ fn gets_moving(barred: Reign, side: Side) -> Bool {
   game.realm.place() != barred.realm.place()
 }
 
-fn barred_words(game: Reign) -> Text {
+fn steering_advice(game: Reign) -> Text {
   sides = Side.all.filter(side => gets_moving(game, side)).map(side => side.name).join(" or ")
-  "The way is barred! Steer {sides}."
+  "Steer {sides}."
 }
+
+fn barred_words(game: Reign) -> Text { "The way is barred! {steering_advice(game)}" }
 
 test "a barred kingdom is told just the sides that get it moving" {
   var advice = Set<Text>()
@@ -348,4 +350,34 @@ test "a forced march takes the place of the herald's news of the latitude, and o
       expect said.starts_with("At this latitude")
     }
   }
+}
+
+test "the paused line tells of all that playing on would meet, and fits in 80 columns" (
+  column: Column,
+  row: Row,
+  time: u16,
+  is_camped: Bool,
+) {
+  // Few cells are barred, so this tries the march's end as well as its start.
+  var game = under_way(column, row, time)
+  if each(false, true) {
+    for _ in 0..6 * 60 {
+      if not game.is_resting() { game.pass_minute() }
+    }
+  }
+
+  is_barred = game.is_resting()
+  if is_camped { game.obey(:camp) }
+  spoiling = upkeep.harm(game.sun_height())
+  var parts: List<Text> = ["Paused."]
+  if is_barred { parts.push("Barred! {steering_advice(game)}") }
+  if spoiling > 0 {
+    cry = if game.sun_height() < 0 { "Freezing" } else { "Scorching" }
+    parts.push("{cry}! Losing {(spoiling * 60).ceil_div(1000)} sacks an hour.")
+  } else {
+    if not is_barred { parts.push("You can set a course, and press p to go on.") }
+    if due_warning(game) is some(warning) { parts.push(warning) }
+  }
+
+  expect paused_line(game) == parts.join(" ") and paused_line(game).char_count() <= 80
 }

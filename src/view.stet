@@ -91,8 +91,7 @@ fn map_page(edit state: App) {
   ui.canvas((edit frame) => map_view.draw(edit frame, state.game))
   gauges.sun(state.game)
   if state.is_paused {
-    line = gauges.with_warning("Paused. You can set a course, and press p to go on.", state.game)
-    ui.label(line, style: Style { bold: true })
+    ui.label(gauges.paused_line(state.game), style: Style { bold: true })
   } else {
     gauges.herald(state.game)
   }
