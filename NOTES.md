@@ -17,6 +17,7 @@
 12. The legs pay once for each step that's quickened, and never more than they have.
 13. If I never press f, every reign goes as it did before there was a forced march, including those that I'd already saved.
 14. A frozen terminal never costs me a reign.
+15. If the paused line says only that I can set a course and go on, I'm safe, and my way is open.
 
 ## Other rules
 - The map runs from 72°N to 72°S in 19 rows, and around in 48 columns. Its top and bottom rows are open ice with no fields, and the kingdom can't go beyond them.
@@ -35,11 +36,10 @@
 - The news of a harvest comes before "Forced march!".
 - A warning is given even if the stores will give out before its time. It takes the place of "In camp", and of the news of a harvest or of the pace.
 - A barred kingdom is told which way to steer, and then the warning. In frost or heat it's told what it's losing instead, with no further advice.
-- Only a safe kingdom is warned, so in frost or heat nothing follows "Paused".
 - In heat after noon, the herald's advice is to camp for the dusk, even where marching on would be quicker. Advice need only work.
 - The herald is bold just when it warns, or the kingdom is freezing, scorching or barred.
 - The sun's gauge gives the nearest degree, but at least 29° above in heat, and at least 11° below in frost.
-- Each of the herald's lines fits in 80 columns, and so does "Paused" with its warning.
+- Each of the herald's lines fits in 80 columns, and so does the paused line.
 - A lap runs from the seam to the seam, however long it takes.
 - Time stands still in the help, in the chronicle, in the annals and at the questions that q asks during a reign.
 - Keys act at once behind a frozen terminal, so q and y or Ctrl-C saves then, and the game exits when the terminal reads again. A freeze alone doesn't save.

@@ -43,6 +43,10 @@ While you're safe, the herald warns just when frost or heat would come within tw
 
 The time runs until the first minute that would spoil something. "Camp." on the march, or "March on." in camp, is added if that one order would keep you safe through that minute. If there's neither, try another course. The warning also follows "Paused", so you can stop the clock and steer until it goes away.
 
+In frost or heat, "Paused." is followed by what you're losing. At a barrier it says which way to steer, and then any loss or warning.
+
+    Paused. Barred! Steer south. Scorching! Losing 6 sacks an hour.
+
 ## Keeping your reigns
 Each planet keeps one unfinished reign. It's saved by q and y, by Ctrl-C, by Ctrl-Z, by SIGTERM, by closing the terminal, and at the start of each day in case of a crash. It's taken up paused, at the minute it was saved. A reign at minute 0 isn't saved.
 
@@ -69,6 +73,7 @@ Everything is kept in `$XDG_STATE_HOME/dawn`, or else in `~/.local/state/dawn`. 
 - Time runs until the stores are empty, and then neither a minute nor an order changes anything. The passing of time opens the chronicle then, and not before.
 - The chronicle gains each cell that the kingdom reaches, with the sacks reaped there. It counts each minute once, and as rest, frost or heat just when it was. It never rewrites its route or an earlier step's figures, and splits into laps at the seam with nothing left out.
 - If you're safe and give no more orders, something first spoils at just the minute of the herald's forecast, and by the frost or heat that it named, unless the reign ends first. If it forecasts nothing, nothing spoils for two hours. When it finds that camping or marching on would keep you safe through that minute, that's true.
+- If the paused line says only that you can set a course and go on, nothing is spoiling and your way isn't barred. What it says otherwise is only tested.
 - The screen is given the right facts: what each field would yield now, which way the kingdom will walk, and which sides are open when it's barred. The sun's needle is put on a mark of the true climate, and the sun's figure is a safe one just when the kingdom is safe.
 - A save takes an unfinished reign as it stands, once it's past minute 0, and changes neither it nor the annals. A planet's reigns, turned into bytes and back, are the same in every part. The reign that's taken up is the one that was read, paused on the map.
 - The annals hold at most five finished reigns, in order of rank. A reign goes in whole, above just those that it outranks, and only a sixth is dropped. No place ever goes to a shorter reign than it had.
@@ -92,7 +97,7 @@ Everything is kept in `$XDG_STATE_HOME/dawn`, or else in `~/.local/state/dawn`. 
 - The chronicle's page, with its route, marks and figures, is compared with a separate diary of the reign.
 - The gauges, the herald, the keys and the command line are tried on a simulated terminal. One script plays the built program.
 - A terminal that freezes is simulated, with random keys and each way of leaving, and a second script freezes the built program's.
-- The words of a warning, and that its advice is given whenever it would work, are compared with reigns that are played on from random places and times. The advice to camp for the dusk or the dawn is followed in every row and season. The herald's lines are measured against 80 columns.
+- The paused line, the words of a warning, and that its advice is given whenever it would work, are compared with reigns that are played on from random places and times. The advice to camp for the dusk or the dawn is followed in every row and season. The herald's lines and the paused line are measured against 80 columns.
 - A planet is checked as it's made for a way from all open ground to both poles. That check is tested against a separate search.
 - Saving, taking up, the refusals and `--annals` are played on a simulated machine, with kills, power cuts, a failing disk, signals during a save and two windows at once. A reign that's taken up is compared with one that was only paused.
 - Broken links and each mode of the state folder are put in the way of a saved reign.

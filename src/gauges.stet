@@ -128,8 +128,7 @@ fn news(game: Reign) -> Text {
   height = game.sun_height()
   climate = sky.climate(height)
   if game.realm.is_barred(game.world) {
-    barred = "The way is barred! Steer {open_sides(game)}."
-    return if climate is :mild { with_warning(barred, game) } else { "{barred} {loss(height)}" }
+    return with_harm("The way is barred! Steer {open_sides(game)}.", game)
   }
 
   is_morning = sky.is_morning(game.realm.place(), game.time)
@@ -153,7 +152,11 @@ pub fn paused_line(game: Reign) -> Text {
     upkeep.harm(game.sun_height()) == 0 and not game.realm.is_barred(game.world)
   }
 
-  with_warning(calm_pause, game)
+  if game.realm.is_barred(game.world) {
+    return with_harm("Paused. Barred! Steer {open_sides(game)}.", game)
+  }
+
+  with_harm(if sky.climate(game.sun_height()) is :mild { calm_pause } else { "Paused." }, game)
 }
 
 fn loss(height: sky.Height) -> Text {
@@ -171,7 +174,10 @@ fn warning(game: Reign) -> Text? {
   if game.realm.is_camped { "{when} March on." } else { "{when} Camp." }
 }
 
-fn with_warning(line: Str, game: Reign) -> Text {
+// Adds what the kingdom is losing, or else any warning.
+fn with_harm(line: Str, game: Reign) -> Text {
+  height = game.sun_height()
+  if sky.climate(height) is not :mild { return "{line} {loss(height)}" }
   if warning(game) is some(warned) { "{line} {warned}" } else { line }
 }
 
