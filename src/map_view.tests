@@ -191,7 +191,7 @@ test "the way ahead is dotted as far as it's safe" {
 }
 
 // Returns a style as a terminal with 256 colors shows it.
-fn in_256_colors(style: Style) -> Style {
+pub fn in_256_colors(style: Style) -> Style {
   var screen = tui.Pane.new(1, 1, 0)
   _ = screen.push(tui.format_runs([tui.Run { text: "x", style }], :ansi256))
   screen.row(0)[0].style

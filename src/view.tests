@@ -1,7 +1,9 @@
 // A Session runs the view with no terminal.
+import colors
 import system { FakeDisk }
-import extra/tui { Frame }
+import extra/tui { Color, Frame }
 import ./globe { Cell }
+import ./map_view { in_256_colors }
 import ./open_book { OpenBook }
 import ./planet { Planet }
 import ./reign { reign_at }
@@ -777,4 +779,61 @@ test "a paused player can try the forced pace, and its warning comes true" {
   while player.state.game.sun_height() >= -10 * 60 { player.skip(1) }
   wait = words.hours_and_minutes(player.state.game.time - 60)
   expect warned == "{paused} Frost in {wait}. Camp."
+}
+
+// Returns a color's relative luminance, as WCAG has it, or none if the terminal chooses the color.
+fn luminance(color: Color) -> F64? {
+  channels: [Int; 3] = match color {
+    :rgb(red, green, blue) => [Int(red), Int(green), Int(blue)]
+    :numbered(number) if number >= 232 => [8 + 10 * (Int(number) - 232); 3]
+    :numbered(number) if number >= 16 => {
+      (levels, at) = ([0, 95, 135, 175, 215, 255], Int(number) - 16)
+      [levels[at / 36], levels[at / 6 % 6], levels[at % 6]]
+    }
+    else => return none
+  }
+
+  light = channels.map(channel => colors.srgb_to_linear(F64(channel) / 255.0))
+  0.2126 * light[0] + 0.7152 * light[1] + 0.0722 * light[2]
+}
+
+// Returns the lowest contrast that a style has on a white terminal or a black one, in full color or
+// in 256 colors. It's none if the terminal chooses both of its colors.
+fn least_contrast(style: Style) -> F64? {
+  var contrasts = List<F64>()
+  for shown in [style, in_256_colors(style)] {
+    (ink, ground) = (luminance(shown.color), luminance(shown.background))
+    if ink is none and ground is none { return none }
+    for (own_ink, own_ground) in [(0.0, 1.0), (1.0, 0.0)] {
+      ratio = ((ink else own_ink) + 0.05) / ((ground else own_ground) + 0.05)
+      contrasts.push(max(ratio, 1.0 / ratio))
+    }
+  }
+
+  contrasts.min_by(ratio => ratio)
+}
+
+fn expect_readable(runs: [Run]) {
+  faint = runs.filter(run => least_contrast(run.style) is some(ratio) and ratio < 4.5)
+  expect faint.map(run => run.text) == []
+}
+
+test "the herald, the gauges, the legend and \"not saved\" can be read on white and on black" {
+  (keys, minute, news) = each(
+    ("", 100, "Reaped"),
+    (" ", 100, "Heat in 0:30."),
+    ("", 430, "Scorching!"),
+    (up.repeat(5), 200, "Freezing!"),
+  )
+  var player = Player.new()
+  player.press(keys)
+  player.skip_to(minute)
+  fill_disk()
+  player.state.save()
+  expect player.herald().contains(news) and player.top_line().ends_with("not saved")
+  map_lines = player.frame().runs()
+  for row in [0, 1, 21, 22] { expect_readable(map_lines[row]) }
+  player.press("c")
+  expect player.screen().lines()[21].starts_with("─ mild  < frost  ! heat")
+  expect_readable(player.frame().runs()[21])
 }
