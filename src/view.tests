@@ -837,3 +837,50 @@ test "the herald, the gauges, the legend and \"not saved\" can be read on white 
   expect player.screen().lines()[21].starts_with("─ mild  < frost  ! heat")
   expect_readable(player.frame().runs()[21])
 }
+
+// Returns all that's on a screen of 80 by 24, but for the two maps.
+fn Player.runs_outside_maps(edit self) -> List<Run> {
+  map_width = match @state.page {
+    :help | :map => 80
+    :chronicle(_) | :past_chronicle(_, _) => 48
+    :annals(_) => 0
+  }
+
+  var outside = List<Run>()
+  for row, line in @frame().runs() {
+    var column = 0
+    for run in line {
+      column += run.text.char_count()
+      if not 2 <= row < 21 or column > map_width { outside.push(run) }
+    }
+  }
+
+  outside
+}
+
+test "whatever keys are pressed, all that's colored outside the maps can be read" (
+  choices: List<u8>,
+  is_disk_full: Bool,
+) {
+  var player = Player.new()
+  _ = player.state.kept.book.finish(reign.fallen(10, sacks: 0))
+  if is_disk_full { fill_disk() }
+  for choice in choices.first_items(12) {
+    events = player.session.active_events()
+    player.session.send_event(events[choice % events.size])
+    _ = player.frame()
+    if player.state.is_running() { player.skip(Int(choice)) }
+    expect_readable(player.runs_outside_maps())
+  }
+}
+
+test "frost, mild and heat look different on the herald's line, in 256 colors too" {
+  styles = [("", 0), (" ", 160), (up.repeat(5), 200)].map(((keys, minute)) => {
+    var player = Player.new()
+    player.press(keys)
+    player.skip_to(minute)
+    player.frame().runs()[22][0].style
+  })
+
+  expect Set.of(styles.map(style => in_256_colors(style).color)).size == 3
+}
