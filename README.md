@@ -7,7 +7,7 @@ A terminal game. Your kingdom freezes by night and scorches by day, so it walks 
     tmp/main --new     # a random planet on which nothing is kept
     tmp/main --annals  # print every reign that's kept
 
-It's made for a UTF-8 terminal of at least 80 by 24. With fewer than 256 colors, or with NO_COLOR, it's drawn in monochrome, and the safe strip is the dotted ground.
+It's made for a UTF-8 terminal of at least 80 by 24, light or dark. With fewer than 256 colors, or with NO_COLOR, it's drawn in monochrome, and the safe strip is the dotted ground.
 
 | Key | What it does |
 |-|-|
@@ -94,6 +94,7 @@ Everything is kept in `$XDG_STATE_HOME/dawn`, or else in `~/.local/state/dawn`. 
 ## What's only tested
 - The sun's height is compared with a separate model of a tilted globe, the stores with a plain ledger, and the time of every step on one planet with a table, and with its forced time.
 - The map is compared, character by character, with the land and the light at each place, in every season and across the seam. The strip is checked to show without color, and in 256 colors.
+- Outside the maps, each color that the game chooses is measured for a contrast of 4.5 to 1, on white and on black, and in 256 colors.
 - The chronicle's page, with its route, marks and figures, is compared with a separate diary of the reign.
 - The gauges, the herald, the keys and the command line are tried on a simulated terminal. One script plays the built program.
 - A terminal that freezes is simulated, with random keys and each way of leaving, and a second script freezes the built program's.

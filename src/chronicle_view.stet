@@ -14,8 +14,6 @@ const list_width = 29
 // With this many columns, the map is drawn twice as wide.
 pub const widest = 2 * columns + 1 + list_width
 
-const paper: Color = :rgb(30, 26, 34)
-
 // A rest that's at least this long is marked on the map.
 const marked_rest = 10
 
@@ -73,9 +71,9 @@ fn lap_story(game: Reign, number: Size) -> Text {
 
 fn legend() {
   ui.row(gap: 2, () => {
-    ui.label("─ mild", style: Style { color: gauges.climate_color(:mild) })
-    ui.label("< frost", style: Style { color: gauges.climate_color(:frost) })
-    ui.label("! heat", style: Style { color: gauges.climate_color(:heat) })
+    ui.label("─ mild", style: gauges.climate_style(:mild))
+    ui.label("< frost", style: gauges.climate_style(:frost))
+    ui.label("! heat", style: gauges.climate_style(:heat))
     ui.label("* harvest  o rest  ♜ the kingdom  · other laps")
   })
 }
@@ -96,7 +94,7 @@ fn draw_map(edit frame: Frame, game: Reign, selected: Size, cell_width: Int) {
 
   for column, entry in game.record.lap(selected) {
     next = game.record.entries.get(selected * columns + column + 1)
-    style = Style { color: gauges.climate_color(worst_climate(entry)), bold: true }
+    style = gauges.climate_style(worst_climate(entry), bold: true)
     line = stroke(entry, next)
     put(edit frame, entry.cell, cell_width, line.repeat(cell_width - 1) + mark(entry, next), style)
   }
@@ -104,7 +102,7 @@ fn draw_map(edit frame: Frame, game: Reign, selected: Size, cell_width: Int) {
 
 fn put(edit frame: Frame, cell: Cell, cell_width: Int, text: Str, style: Style) {
   x = (columns - 1 - cell.column) * cell_width
-  frame.put(x, cell.row, text, Style { ..style, background: paper })
+  frame.put(x, cell.row, text, Style { ..style, background: gauges.paper })
 }
 
 table ground(terrain: Terrain) -> (Str, Color) {

@@ -21,18 +21,25 @@ const gauge_margin = 12 * degree
 const lowest_mark = sky.frost_line - gauge_margin
 const marks = (sky.heat_line + gauge_margin - lowest_mark) / degrees_per_mark
 
-pub table climate_color(climate: Climate) -> Color {
+// The climates' colors are too pale for a white terminal, so they're always drawn on this.
+pub const paper: Color = :rgb(30, 26, 34)
+
+table climate_color(climate: Climate) -> Color {
   :frost => :rgb(110, 200, 255)
   :mild  => :rgb(255, 214, 110)
   :heat  => :rgb(255, 84, 60)
 }
 
+pub fn climate_style(climate: Climate, bold: Bool = false) -> Style {
+  Style { color: climate_color(climate), background: paper, bold }
+}
+
 fn run(text: Str, style: Style = Style {}) -> Run { Run { text, style } }
 
 // The bar is empty only when the amount is 0.
-fn bar(amount: Int, full: Int, width: Size, color: Color) -> List<Run> {
+fn bar(amount: Int, full: Int, width: Size, style: Style) -> List<Run> {
   filled = min((amount * width).ceil_div(full), width)
-  [run("■".repeat(filled), Style { color }), run("·".repeat(width - filled), muted)]
+  [run("■".repeat(filled), style), run("·".repeat(width - filled), muted)]
 }
 
 pub fn calendar(game: Reign) {
@@ -47,16 +54,19 @@ pub fn calendar(game: Reign) {
 pub fn stores_and_legs(game: Reign) {
   daily = upkeep.appetite(game.time, game.is_resting()) * sky.day
   marching = upkeep.appetite(game.time, false) * sky.day
-  color = climate_color(if game.stores < marching / 2 { :heat } else { :mild })
+  style = climate_style(if game.stores < marching / 2 { :heat } else { :mild })
   sacks = game.stores.ceil_div(loaves_per_sack).with_noun("sack", "sacks")
   pace = if game.realm.is_forced { "Forced " } else { "Legs " }
   ui.row(() => {
-    stores = [run("Stores ")] + bar(game.stores, days_in_full_bar * marching, 16, color) + [
+    stores = [run("Stores ")] + bar(game.stores, days_in_full_bar * marching, 16, style) + [
       run(" {sacks}", Style { bold: true }),
       run(", eating {daily / loaves_per_sack} a day", muted),
     ]
     ui.styled_text(stores, wraps: false, width: :fill)
-    ui.styled_text([run(pace)] + bar(game.realm.vigor, legs.full_vigor, 12, :green), wraps: false)
+    ui.styled_text(
+      [run(pace)] + bar(game.realm.vigor, legs.full_vigor, 12, Style { color: :green }),
+      wraps: false,
+    )
   })
 }
 
@@ -65,21 +75,21 @@ pub fn sun(game: Reign) {
   height = game.sun_height()
   needle = needle_mark(height)
 
-  var runs: List<Run> = [run("Sun    "), run("frost ", Style { color: climate_color(:frost) })]
+  var runs: List<Run> = [run("Sun    "), run("frost ", climate_style(:frost))]
   for mark in 0..marks {
     climate = mark_climate(mark)
     runs.push(
       if mark == needle {
         run("●", Style { bold: true })
       } else {
-        run(if climate is :mild { "─" } else { "░" }, Style { color: climate_color(climate) })
+        run(if climate is :mild { "─" } else { "░" }, climate_style(climate))
       }
     )
   }
 
   degrees = shown_degrees(height)
   side = if degrees < 0 { "below" } else { "above" }
-  runs.push(run(" heat", Style { color: climate_color(:heat) }))
+  runs.push(run(" heat", climate_style(:heat)))
   runs.push(run("  {degrees.abs()}° {side} the horizon"))
   ui.styled_text(runs, wraps: false)
 }
@@ -121,7 +131,7 @@ pub fn herald(game: Reign) {
   is_urgent = climate is not :mild
     or game.realm.is_barred(game.world)
     or forecast.coming_harm(game) is not none
-  ui.label(news(game), style: Style { color: climate_color(climate), bold: is_urgent })
+  ui.label(news(game), style: climate_style(climate, bold: is_urgent))
 }
 
 fn news(game: Reign) -> Text {

@@ -80,7 +80,7 @@ fn top_line(state: App, content: fn()) {
   ui.row(gap: 1, () => {
     ui.column(width: :fill, content)
     if state.save_failure is not none {
-      ui.label(not_saved, style: Style { color: gauges.climate_color(:heat), bold: true })
+      ui.label(not_saved, style: gauges.climate_style(:heat, bold: true))
     }
   })
 }
