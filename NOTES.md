@@ -1,12 +1,9 @@
 # Notes
-## Open questions
-- **Should a forced march outrun the dawn at the equator?** Three quarters of a step there is 25 to 30 minutes, and dawn crosses a cell in 30. That would break rule 4 and the brief, which the ticket for the forced march doesn't name. So the rule is kept: a forced step along, onto or off the equator's row takes at least 31 minutes, and the legs pay as usual. On fresh legs that saves only 2 minutes. Every other step takes three quarters, even at 8°. If rule 4 is meant only for the ordinary pace, take that floor out of `legs.forced_minutes`.
-
 ## Rules that must always hold
 1. I freeze or scorch only by the sun's height where my kingdom really is, in this season, and the map's seam makes no difference.
 2. A field gives me its whole stock, once, and nothing more until a full day has passed.
 3. My kingdom only ever walks west, never onto a mountain or a sea, and never into a place with no way on.
-4. Dawn outruns me at the equator, where the harvests are best, and near the poles I have time to rest.
+4. Dawn outruns me at either pace at the equator, where the harvests are best, and near the poles I have time to rest.
 5. My reign ends when the stores give out, and not before.
 6. The chronicle shows the route that I really walked, lap by lap.
 7. If I touch no key after a warning, that frost or heat comes at just the minute it gave, unless my reign ends first.
