@@ -35,7 +35,7 @@
 - A barred kingdom is told which way to steer, and then the warning. In frost or heat it's told what it's losing instead, with no further advice.
 - In heat after noon, the herald's advice is to camp for the dusk, even where marching on would be quicker. Advice need only work.
 - The herald is bold just when it warns, or the kingdom is freezing, scorching or barred.
-- Outside the maps, frost, mild and heat keep their colors and are drawn on the chronicle's dark paper. The legs' green and a dialog's border are the terminal's own colors, and the page behind a dialog is dimmed, so neither is held to a contrast of 4.5 to 1.
+- Outside the maps, frost, mild and heat keep their colors and are drawn on the chronicle's dark paper. The legs' green and a dialog's border are the terminal's own colors, and the page behind a dialog is dimmed, so none of those is held to a contrast of 4.5 to 1.
 - The sun's gauge gives the nearest degree, but at least 29° above in heat, and at least 11° below in frost.
 - Each of the herald's lines fits in 80 columns, and so does the paused line.
 - A lap runs from the seam to the seam, however long it takes.
