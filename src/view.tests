@@ -1,57 +1,17 @@
 // A Session runs the view with no terminal.
 import colors
-import system { FakeDisk }
-import extra/tui { Color, Frame }
+import extra/tui { Color }
 import ./globe { Cell }
 import ./map_view { in_256_colors }
 import ./open_book { OpenBook }
 import ./planet { Planet }
 import ./reign { reign_at }
-import ./shelf { HeldLocks, Locks, env_with_state }
+import ./shelf { HeldLocks, Locks }
+import ./testing/controls { down, escape, left, right, up }
+import ./testing/player { Player, fill_disk, free_disk, paused }
 import ./words
 
-with Env = env_with_state(),
-  Fs, Disk, FileInfo, FileControl = FakeDisk.new(),
-  Locks = HeldLocks.new()
-
-const up = "\x1b[A"
-const down = "\x1b[B"
-const right = "\x1b[C"
-const left = "\x1b[D"
-const escape = "\x1b"
-
-type Player { state: App, session: ui.Session }
-
-fn Player.new(size: (Int, Int) = (80, 24)) -> Player {
-  var player = Player { state: App.new(OpenBook.open(1)), session: ui.Session.new(size) }
-  _ = player.frame()
-  player.press("\r")
-  player
-}
-
-fn Player.frame(edit self) -> Frame {
-  @session.render((edit provider) => with ui.View = edit provider { show(edit @state) })
-}
-
-fn Player.screen(edit self) -> Text { @frame().text() }
-
-// Returns the line below the sun's gauge, on a screen of 80 by 24.
-fn Player.herald(edit self) -> Text { @screen().lines()[22] }
-
-fn Player.press(edit self, keys: Str) {
-  @session.send_keys(keys)
-  _ = @frame()
-}
-
-fn Player.wait(edit self, beats: Int) {
-  for _ in 0..beats {
-    @session.advance(beat)
-    _ = @frame()
-  }
-}
-
-// Passes the game's time without drawing each beat.
-fn Player.skip(edit self, minutes: Int) { @state.pass_minutes(minutes) }
+with view
 
 test "the sunrise moves as time passes" {
   var player = Player.new()
@@ -147,12 +107,6 @@ test "one key turns a barred kingdom, even if it camped or paused just as it was
   player.press(each("", " ", "p"))
   player.press(down)
   expect not player.state.game.is_resting()
-}
-
-// Walks north to the ice, and then around it.
-fn Player.walk_laps(edit self, laps: Int) {
-  @press(up.repeat(5))
-  while @state.game.record.finished_laps() < laps and not @state.game.is_over() { @skip(1) }
 }
 
 test "time stands still in the chronicle" {
@@ -308,9 +262,6 @@ test "a screen of 24 rows or more has room for the whole map, with the gauges an
   expect below[0].starts_with("Sun") and below[2].ends_with("q quit")
 }
 
-// Passes the game's time until this minute of the reign.
-fn Player.skip_to(edit self, minute: Int) { @skip(minute - @state.game.time) }
-
 test "the sun's gauge leaves the safe figures in the minute that the stores start to spoil" {
   (keys, minute, before, after) =
     each((" ", 130, "28° above", "29° above"), (up.repeat(5), 184, "10° below", "11° below"))
@@ -396,8 +347,6 @@ test "a warning has no advice if camping would only bring the heat sooner" {
   player.skip_to(242)
   expect player.herald() == "Heat in 2:00."
 }
-
-const paused = "Paused. You can set a course, and press p to go on."
 
 test "a paused player can try a course, and see whether it's safe" {
   var player = Player.new()
@@ -509,12 +458,6 @@ test "a reign is saved at the start of each day, and enters the annals once as i
   expect book.unfinished is none and book.annals.reigns.map(kept => kept.time) == [1576]
 }
 
-fn Player.top_line(edit self) -> Text { @screen().lines()[0] }
-
-fn fill_disk() { Fs.free_bytes = 0 }
-
-fn free_disk() { Fs.free_bytes = 1_000_000 }
-
 test "after a failed save the game goes on, and says so until a save succeeds" {
   var player = Player.new()
   player.press(up.repeat(5))
@@ -576,13 +519,6 @@ test "empty annals say so, and Escape goes back to the lap that was selected" {
   expect player.screen() == chronicle
 }
 
-// Finishes two reigns, of 771 and 552 minutes.
-fn Player.fill_annals(edit self) {
-  @skip(3000)
-  for key in ["r", " "] { @press(key) }
-  @skip(3000)
-}
-
 test "the arrows choose a reign in the annals, and it's still chosen after it has been read" {
   var player = Player.new()
   player.fill_annals()
@@ -636,12 +572,6 @@ test "every page fits in 80 by 24, on any planet and with nothing saved" {
     player.press(key)
     player.expect_whole_page()
   }
-}
-
-// Whatever has no room ends in an ellipsis, or pushes the keys off the last line.
-fn Player.expect_whole_page(edit self) {
-  screen = @screen()
-  expect not screen.contains("…") and screen.lines()[23].ends_with("q quit")
 }
 
 // Returns "Legs" or "Forced", as the second line has it.
