@@ -140,7 +140,7 @@ test "the chronicle draws the selected lap where it was walked" {
 
 test "the chronicle opens when the stores give out, and there's no way back" {
   var player = Player.new()
-  player.skip(3000)
+  player.skip_to_end()
   player.press("c")
   expect player.screen().contains("The Chronicle of Planet 1: the stores have given out")
 }
@@ -164,7 +164,7 @@ test "after a reign, r begins another on the same planet and n on a new one" {
   key = each("r", "n")
   var player = Player.new()
   player.press(key)
-  player.skip(3000)
+  player.skip_to_end()
   expect player.state.planet_number() == 1
   player.press(key)
   expect player.state.game.time == 0 and player.screen().contains("Paused.")
@@ -174,7 +174,7 @@ test "after a reign, r begins another on the same planet and n on a new one" {
 
 test "q quits at once when the reign is over" {
   var player = Player.new()
-  player.skip(3000)
+  player.skip_to_end()
   player.press("q")
   expect player.session.has_quit()
 }
@@ -429,14 +429,14 @@ test "a reign that's put down and taken up shows just what a paused one does, th
   kept_on.state.question = none
   var taken_up = Player.new()
   expect taken_up.screen() == kept_on.screen()
-  kept_on.skip(3000)
-  taken_up.skip(3000)
+  kept_on.skip_to_end()
+  taken_up.skip_to_end()
   expect taken_up.state.game == kept_on.state.game
 }
 
 test "n lets go of the planet that it leaves" {
   var player = Player.new()
-  player.skip(3000)
+  player.skip_to_end()
   player.press("n")
   with Locks = HeldLocks.new() {
     expect OpenBook.open(1).book.annals.reigns.size == 1
@@ -493,7 +493,7 @@ test "a finished reign that couldn't be saved enters with a later save, even aft
   player.skip(100)
   player.state.save()
   fill_disk()
-  player.skip(3000)
+  player.skip_to_end()
   player.press(each("r", "n"))
   for key in ["q", "y"] { player.press(key) }
   expect player.screen().contains("Can't save.") and player.top_line().ends_with("not saved")
@@ -547,7 +547,7 @@ test "in the annals time stands still, and no order, r or n is taken" {
 
 test "only the present reign, once it's over, is called a new best" {
   var player = Player.new()
-  player.skip(3000)
+  player.skip_to_end()
   expect player.top_line() == "The Chronicle of Planet 1: the stores have given out. A new best!"
   player.press("b\r")
   expect player.top_line() == "The Chronicle of Planet 1: the stores have given out"
@@ -565,7 +565,7 @@ test "every page fits in 80 by 24, on any planet and with nothing saved" {
     player.expect_whole_page()
   }
 
-  player.skip(3000)
+  player.skip_to_end()
   ending = "Planet {number}: the stores have given out. A new best!"
   expect player.top_line().contains(ending) and player.top_line().ends_with("not saved") == is_full
   for key in ["", "b", "\r", escape, escape, "r", "q", "y"] {
@@ -606,7 +606,7 @@ test "f forces the pace, which a barrier doesn't ease and a new reign doesn't ha
   player.skip_to(177)
   expect player.herald().starts_with("The way is barred!")
   expect player.screen().lines()[1].ends_with("Forced ■■■■■■······")
-  player.skip(3000)
+  player.skip_to_end()
   expect player.state.game.time == 764 and player.state.game.realm.is_forced
   player.press("r")
   expect player.pace() == "Legs"
@@ -657,7 +657,7 @@ test "steering keeps the forced pace, until the legs can't pay for a step" {
   expect player.pace() == "Forced"
   player.skip_to(182)
   expect player.pace() == "Legs" and player.step_ends(1) == [193]
-  player.skip(3000)
+  player.skip_to_end()
   expect player.state.game.time == 1603
 }
 

@@ -47,6 +47,11 @@ pub fn Player.skip(edit self, minutes: Int) { @state.pass_minutes(minutes) }
 // Passes the game's time until this minute of the reign.
 pub fn Player.skip_to(edit self, minute: Int) { @skip(minute - @state.game.time) }
 
+// Passes the game's time until the stores give out, and on past that, as a beat may.
+pub fn Player.skip_to_end(edit self) {
+  while not @state.game.is_over() { @skip(24 * 60) }
+}
+
 // Walks north to the ice, and then around it.
 pub fn Player.walk_laps(edit self, laps: Int) {
   @press(up.repeat(5))
@@ -55,9 +60,9 @@ pub fn Player.walk_laps(edit self, laps: Int) {
 
 // Finishes two reigns, of 771 and 552 minutes.
 pub fn Player.fill_annals(edit self) {
-  @skip(3000)
+  @skip_to_end()
   for key in ["r", " "] { @press(key) }
-  @skip(3000)
+  @skip_to_end()
 }
 
 // Whatever has no room ends in an ellipsis, or pushes the keys off the last line.
