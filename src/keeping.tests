@@ -4,79 +4,17 @@ import file_details
 import io
 import sim
 import tasks
-import unix
-import extra/tui
 import server/scenarios {
-  CommandResult, HostProcess, read_file_bytes, run_command, start_command, wait, write_file,
+  CommandResult, read_file_bytes, run_command, start_command, wait, write_file,
 }
 import ./book { Book }
 import ./main
 import ./reign { Reign, first_planet }
 import ./shelf { first_file }
-
-const up = "\x1b[A"
-
-fn on_machine(state_home: Str = "/state", scene: fn()) {
-  // The cases give exact minutes, so the disk and the terminal take no time.
-  sim.set_max_delay(0ms)
-  scenarios.run(main.main, autostart: false, settings: ["XDG_STATE_HOME={state_home}"], scene)
-}
-
-// The program, running in a terminal of its own.
-data Window { process: HostProcess }
-
-fn Window.new(arguments: Str) -> Window {
-  window = Window { process: start_command(arguments, has_terminal: true) }
-  wait(1s)
-  window
-}
-
-fn Window.screen(self) -> Text {
-  var pane = tui.Pane.new(80, 24, 0)
-  _ = pane.push(@process.terminal_output().bytes)
-  pane.frame(0).text()
-}
-
-fn Window.shows(self, text: Str) -> Bool { @screen().contains(text) }
-
-// Takes a small part of a beat, so no time passes in the game.
-fn Window.press(self, keys: Str) {
-  @process.type_text(keys)
-  wait(10ms)
-}
-
-// Two minutes pass in each beat of 60 ms.
-fn Window.play_for(self, minutes: Int) {
-  // Drawing every beat at full size would take most of the test's time.
-  @process.resize(10, 1)
-  wait(60ms * minutes.ceil_div(2) - 30ms)
-  @process.resize(80, 24)
-  wait(30ms)
-}
-
-// Returns the exit status, and what's on the terminal once the game's screen has gone.
-fn Window.ending(self) -> (Int?, Text) {
-  status = @process.wait_for_exit(10s)
-  (status, @screen().trim())
-}
-
-// Starts a reign, gives these orders at minute 0, and plays until this minute.
-fn reign_until(minute: Int, planet: Str = "1", orders: Str = "") -> Window {
-  window = Window.new(planet)
-  window.press("\r{orders}")
-  window.play_for(minute)
-  window
-}
-
-fn printed_annals() -> List<Text> {
-  printed = run_command("--annals")
-  expect printed.exit_code == 0 and printed.stderr == ""
-  printed.stdout.lines().map(line => "{line}")
-}
-
-fn Window.put_down(self) {
-  @press("qy")
-  expect @ending() is (some(0), printed) and printed.contains("Saved.")
+import ./testing/controls { escape, up }
+import ./testing/window {
+  Interruption, Window, first_totals, on_machine, printed_annals, reign_until, saved_book,
+  second_totals, totals_on_opening,
 }
 
 test "case 1: a reign that's put down in the middle of a step goes on as it would have"
@@ -106,15 +44,6 @@ test "case 1: a reign that's put down in the middle of a step goes on as it woul
     third.press("q")
     expect third.ending() == (0, "")
   })
-}
-
-type Interruption = control_c | signal(unix.SignalKind)
-
-fn Window.interrupt(self, how: Interruption) {
-  match how {
-    :control_c => @press("\x03")
-    :signal(kind) => @process.signal(kind)
-  }
 }
 
 test "case 2: Ctrl-C and signals save silently, and g gives the reign up" with scenarios {
@@ -203,16 +132,6 @@ test "with nothing to save, it doesn't matter that nothing can be" with scenario
     expect window.ending() == (0, "") and printed_annals() == ["No reigns yet."]
   })
 }
-
-// Opens a reign and puts it down again. Returns the line of totals, which names its planet.
-fn totals_on_opening(arguments: Str) -> Text {
-  window = Window.new(arguments)
-  window.press("qy")
-  window.ending().1.cut('\n').0
-}
-
-const first_totals = "Planet 1. Reigned for 1 hour: 0 laps walked, 6 sacks reaped."
-const second_totals = "Planet 2. Reigned for 1 hour: 0 laps walked, 0 sacks reaped."
 
 test "case 6: a planet is open in one window at a time, and plain dawn takes up the last"
     with scenarios {
@@ -311,8 +230,6 @@ test "--annals doesn't say that there are no reigns if it met a damaged file" wi
       == CommandResult { exit_code: 1, stderr: "dawn: {first_file} is damaged\n" }
   })
 }
-
-const escape = "\x1b"
 
 // Returns the map, the list and the story of each of three laps, from the last to the first.
 fn Window.read_laps(self) -> List<Text> {
@@ -479,11 +396,6 @@ test "of two windows that open a planet at once one plays, and --annals works al
     expect (first.size, second.size) is (0, 3) | (3, 0)
     expect printed_annals() == first + second
   })
-}
-
-fn saved_book(file: Str = first_file) -> Book {
-  encoded = read_file_bytes(file) else panic("it wasn't saved")
-  Book.decode(encoded) else panic("it's damaged")
 }
 
 // The game wrote this before it had a forced march. A camp at minute 0 had given out, and the next

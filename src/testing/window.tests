@@ -1,0 +1,96 @@
+// Runs copies of the whole program on a simulated machine, one after another or at once. A test
+// that uses this says `with scenarios`.
+import sim
+import unix
+import extra/tui
+import server/scenarios { HostProcess, read_file_bytes, run_command, start_command, wait }
+import ../book { Book }
+import ../main
+import ../shelf { first_file }
+
+pub fn on_machine(state_home: Str = "/state", scene: fn()) {
+  // The cases give exact minutes, so the disk and the terminal take no time.
+  sim.set_max_delay(0ms)
+  scenarios.run(main.main, autostart: false, settings: ["XDG_STATE_HOME={state_home}"], scene)
+}
+
+// The program, running in a terminal of its own.
+pub data Window { process: HostProcess }
+
+pub fn Window.new(arguments: Str) -> Window {
+  window = Window { process: start_command(arguments, has_terminal: true) }
+  wait(1s)
+  window
+}
+
+pub fn Window.screen(self) -> Text {
+  var pane = tui.Pane.new(80, 24, 0)
+  _ = pane.push(@process.terminal_output().bytes)
+  pane.frame(0).text()
+}
+
+pub fn Window.shows(self, text: Str) -> Bool { @screen().contains(text) }
+
+// Takes a small part of a beat, so no time passes in the game.
+pub fn Window.press(self, keys: Str) {
+  @process.type_text(keys)
+  wait(10ms)
+}
+
+// Two minutes pass in each beat of 60 ms.
+pub fn Window.play_for(self, minutes: Int) {
+  // Drawing every beat at full size would take most of the test's time.
+  @process.resize(10, 1)
+  wait(60ms * minutes.ceil_div(2) - 30ms)
+  @process.resize(80, 24)
+  wait(30ms)
+}
+
+pub type Interruption = control_c | signal(unix.SignalKind)
+
+pub fn Window.interrupt(self, how: Interruption) {
+  match how {
+    :control_c => @press("\x03")
+    :signal(kind) => @process.signal(kind)
+  }
+}
+
+// Returns the exit status, and what's on the terminal once the game's screen has gone.
+pub fn Window.ending(self) -> (Int?, Text) {
+  status = @process.wait_for_exit(10s)
+  (status, @screen().trim())
+}
+
+pub fn Window.put_down(self) {
+  @press("qy")
+  expect @ending() is (some(0), printed) and printed.contains("Saved.")
+}
+
+// Starts a reign, gives these orders at minute 0, and plays until this minute.
+pub fn reign_until(minute: Int, planet: Str = "1", orders: Str = "") -> Window {
+  window = Window.new(planet)
+  window.press("\r{orders}")
+  window.play_for(minute)
+  window
+}
+
+// Opens a reign and puts it down again. Returns the line of totals, which names its planet.
+pub fn totals_on_opening(arguments: Str) -> Text {
+  window = Window.new(arguments)
+  window.press("qy")
+  window.ending().1.cut('\n').0
+}
+
+pub const first_totals = "Planet 1. Reigned for 1 hour: 0 laps walked, 6 sacks reaped."
+pub const second_totals = "Planet 2. Reigned for 1 hour: 0 laps walked, 0 sacks reaped."
+
+pub fn printed_annals() -> List<Text> {
+  printed = run_command("--annals")
+  expect printed.exit_code == 0 and printed.stderr == ""
+  printed.stdout.lines().map(line => "{line}")
+}
+
+pub fn saved_book(file: Str = first_file) -> Book {
+  encoded = read_file_bytes(file) else panic("it wasn't saved")
+  Book.decode(encoded) else panic("it's damaged")
+}
