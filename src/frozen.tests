@@ -7,6 +7,7 @@ import unix { FakeTerminal }
 import ./main
 import ./reign { Order, Reign, first_planet }
 import ./shelf { env_with_state, first_file }
+import ./testing/controls { Leaving, time_of }
 
 with Env = env_with_state(),
   Fs, Disk, FileInfo, FileControl = FakeDisk.new(),
@@ -48,26 +49,16 @@ fn play_with_freeze(minute: Int, length: Duration, size: (Int, Int) = (80, 24)) 
   status
 }
 
-// Two minutes pass in each beat of 60 ms, and this is between two beats.
-fn time_of(minute: Int) -> Duration { 60ms * (minute / 2) + 30ms }
-
 fn saved_reign() -> Reign {
   unfinished = shelf.read(1).unfinished else panic("there's no unfinished reign")
   unfinished.game.value
 }
 
 type EarlyMinute = Int where 2 <= it <= 16
-type Leaving = quit | control_c | terminate | hang_up
 
 // Returns the exit status that main should give.
 fn leave_after(time: Duration, how: Leaving) -> u8 {
-  match how {
-    :quit => Stdin.after(time, "qy")
-    :control_c => Stdin.after(time, "\x03")
-    :terminate => Signals.after(time, :term)
-    :hang_up => Signals.after(time, :hup)
-  }
-
+  if how.signal is some(kind) { Signals.after(time, kind) } else { Stdin.after(time, how.keys) }
   if how is :quit { 0 } else { 130 }
 }
 

@@ -11,10 +11,10 @@ import ./book { Book }
 import ./main
 import ./reign { Reign, first_planet }
 import ./shelf { first_file }
-import ./testing/controls { escape, up }
+import ./testing/controls { Leaving, escape, up }
 import ./testing/window {
-  Interruption, Window, first_totals, on_machine, printed_annals, reign_until, saved_book,
-  second_totals, totals_on_opening,
+  Window, first_totals, on_machine, printed_annals, reign_until, saved_book, second_totals,
+  totals_on_opening,
 }
 
 test "case 1: a reign that's put down in the middle of a step goes on as it would have"
@@ -47,10 +47,10 @@ test "case 1: a reign that's put down in the middle of a step goes on as it woul
 }
 
 test "case 2: Ctrl-C and signals save silently, and g gives the reign up" with scenarios {
-  (how, status) = each((Interruption.control_c, 130), (:signal(:term), 143), (:signal(:hup), 129))
+  (how, status) = each((Leaving.control_c, 130), (:terminate, 143), (:hang_up, 129))
   on_machine(() => {
     first = reign_until(100, orders: " ")
-    first.interrupt(how)
+    first.leave(how)
     expect first.ending() == (status, "")
 
     second = Window.new("1")
@@ -68,7 +68,7 @@ test "case 2: Ctrl-C and signals save silently, and g gives the reign up" with s
 
 test "case 3: after a crash, a reign goes on from the start of its day" with scenarios {
   on_machine(() => {
-    reign_until(1500, orders: up.repeat(5)).interrupt(:signal(:kill))
+    reign_until(1500, orders: up.repeat(5)).crash()
     second = Window.new("1")
     expect second.shows("Paused.") and second.shows("Day 2")
     second.press("p")
@@ -76,7 +76,7 @@ test "case 3: after a crash, a reign goes on from the start of its day" with sce
     expect not second.shows("given out")
     second.play_for(2)
     expect second.shows("given out")
-    second.interrupt(:signal(:kill))
+    second.crash()
     expect printed_annals()
       == ["Planet 1, no. 1. Reigned for 1 day and 2 hours: 2 laps walked, 1 sack reaped."]
   })
@@ -108,10 +108,10 @@ test "case 8: if nothing can be kept, the game plays, and says that it isn't sav
 }
 
 test "an interruption that can't save gives the reason" with scenarios {
-  how = each(Interruption.control_c, :signal(:term))
+  how = each(Leaving.control_c, :terminate)
   on_machine_that_keeps_nothing(() => {
     window = reign_until(10)
-    window.interrupt(how)
+    window.leave(how)
     expect window.ending() == (1, cant_save)
   })
 }
@@ -322,7 +322,7 @@ fn Window.comes_to_show(self, text: Str) -> Bool {
     wait(100ms)
   }
 
-  @process.signal(:kill)
+  @crash()
   false
 }
 
@@ -356,7 +356,7 @@ test "no crash or failing disk loses a saved reign, or enters one twice" with sc
     window = Window.new("1")
     window.press("p")
     wait(200ms)
-    window.interrupt(:control_c)
+    window.leave(:control_c)
     expect window.ending() == (130, "")
     expect printed_annals().filter(line => line.contains("no.")) == both_finished
   })
@@ -368,7 +368,7 @@ test "a signal in the middle of a save loses nothing" with scenarios {
     window = Window.new("1")
     window.process.type_text("p")
     wait(1ms * milliseconds)
-    window.process.signal(:term)
+    window.leave(:terminate)
     expect window.ending() == (143, "")
     kept = printed_annals()
     expect kept == both_finished or kept == camp_unfinished
@@ -437,7 +437,7 @@ test "a pace that's forced as a day begins is still forced after a crash" with s
     }
 
     expect first.shows("Day 3")
-    first.interrupt(:signal(:kill))
+    first.crash()
     second = Window.new("1")
     expect second.shows("Paused.") and second.shows("Day 3") and second.shows("Forced ■")
     expect saved_book().unfinished?.game.time == 2880
@@ -535,7 +535,7 @@ test "whatever is in the way of a saved reign, it's either found or its folder i
       window = Window.new(arguments)
       if is_in_reach {
         expect window.shows(if arguments == "--annals" { "unfinished." } else { "Paused." })
-        window.process.signal(:kill)
+        window.crash()
       } else {
         expect window.ending().0 == 1 and window.process.stdout() == ""
         expect window.process.stderr().lines() is [line]

@@ -1,12 +1,12 @@
 // Runs copies of the whole program on a simulated machine, one after another or at once. A test
 // that uses this says `with scenarios`.
 import sim
-import unix
 import extra/tui
 import server/scenarios { HostProcess, read_file_bytes, run_command, start_command, wait }
 import ../book { Book }
 import ../main
 import ../shelf { first_file }
+import ./controls { Leaving, beat, time_of }
 
 pub fn on_machine(state_home: Str = "/state", scene: fn()) {
   // The cases give exact minutes, so the disk and the terminal take no time.
@@ -37,23 +37,19 @@ pub fn Window.press(self, keys: Str) {
   wait(10ms)
 }
 
-// Two minutes pass in each beat of 60 ms.
 pub fn Window.play_for(self, minutes: Int) {
-  // Drawing every beat at full size would take most of the test's time.
+  // Drawing every beat at full size would take most of the test's time, so only the last is.
   @process.resize(10, 1)
-  wait(60ms * minutes.ceil_div(2) - 30ms)
+  wait(time_of(minutes - 1))
   @process.resize(80, 24)
-  wait(30ms)
+  wait(beat / 2)
 }
 
-pub type Interruption = control_c | signal(unix.SignalKind)
-
-pub fn Window.interrupt(self, how: Interruption) {
-  match how {
-    :control_c => @press("\x03")
-    :signal(kind) => @process.signal(kind)
-  }
+pub fn Window.leave(self, how: Leaving) {
+  if how.signal is some(kind) { @process.signal(kind) } else { @press(how.keys) }
 }
+
+pub fn Window.crash(self) { @process.signal(:kill) }
 
 // Returns the exit status, and what's on the terminal once the game's screen has gone.
 pub fn Window.ending(self) -> (Int?, Text) {
@@ -62,7 +58,7 @@ pub fn Window.ending(self) -> (Int?, Text) {
 }
 
 pub fn Window.put_down(self) {
-  @press("qy")
+  @leave(:quit)
   expect @ending() is (some(0), printed) and printed.contains("Saved.")
 }
 
