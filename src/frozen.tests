@@ -1,21 +1,12 @@
 // These tests run the real main on a fake terminal that stops reading for a while.
 import sim
-import sockets { FakeSignals }
-import system { FakeDisk, FakeLog, FakeStdin, FakeStdout }
 import tasks
-import unix { FakeTerminal }
 import ./main
 import ./reign { Order, Reign, first_planet }
-import ./shelf { env_with_state, first_file }
+import ./shelf { first_file }
 import ./testing/controls { Leaving, time_of }
 
-with Env = env_with_state(),
-  Fs, Disk, FileInfo, FileControl = FakeDisk.new(),
-  Log = FakeLog.new(),
-  Signals = FakeSignals.new(),
-  Stdin = FakeStdin { input: [], stays_open: true },
-  Stdout, Console = FakeStdout.new(),
-  Terminal = FakeTerminal.new()
+with main
 
 // It takes nothing between these two times.
 data FrozenTerminal { from: MonotonicTime, until: MonotonicTime }

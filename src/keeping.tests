@@ -8,13 +8,12 @@ import server/scenarios {
   CommandResult, read_file_bytes, run_command, start_command, wait, write_file,
 }
 import ./book { Book }
-import ./main
 import ./reign { Reign, first_planet }
 import ./shelf { first_file }
 import ./testing/controls { Leaving, escape, up }
 import ./testing/window {
-  Window, first_totals, on_machine, printed_annals, reign_until, saved_book, second_totals,
-  totals_on_opening,
+  Window, first_totals, on_machine, on_slow_machine, printed_annals, reign_until, saved_book,
+  second_totals, totals_on_opening,
 }
 
 test "case 1: a reign that's put down in the middle of a step goes on as it would have"
@@ -296,13 +295,7 @@ fn with_a_reign_about_to_end(scene: fn()) {
   game.obey(:camp)
   for _ in 0..550 { game.pass_minute() }
   book.put_down(game, Moment.epoch())
-  scenarios.run(
-    main.main,
-    autostart: false,
-    settings: ["XDG_STATE_HOME=/state"],
-    files: [(first_file, book.encode())],
-    scene,
-  )
+  on_slow_machine(files: [(first_file, book.encode())], scene)
 }
 
 const old_hour = "Reigned for 1 hour: 0 laps walked, 2 sacks reaped."

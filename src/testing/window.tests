@@ -8,10 +8,21 @@ import ../main
 import ../shelf { first_file }
 import ./controls { Leaving, beat, time_of }
 
+// Runs a scene on a machine whose disk and terminal take time, so that things can overlap.
+pub fn on_slow_machine(state_home: Str = "/state", files: [(Str, [u8])] = [], scene: fn()) {
+  scenarios.run(
+    main.main,
+    autostart: false,
+    settings: ["XDG_STATE_HOME={state_home}"],
+    files: files,
+    scene,
+  )
+}
+
+// Most tests give exact minutes, so here the disk and the terminal take no time.
 pub fn on_machine(state_home: Str = "/state", scene: fn()) {
-  // The cases give exact minutes, so the disk and the terminal take no time.
   sim.set_max_delay(0ms)
-  scenarios.run(main.main, autostart: false, settings: ["XDG_STATE_HOME={state_home}"], scene)
+  on_slow_machine(state_home, scene)
 }
 
 // The program, running in a terminal of its own.
