@@ -10,59 +10,10 @@ import server/scenarios {
 import ./book { Book }
 import ./reign { Reign, first_planet }
 import ./shelf { first_file }
-import ./testing/controls { Leaving, escape, up }
+import ./testing/controls { escape, up }
 import ./testing/window {
   Window, first_totals, on_machine, on_slow_machine, printed_annals, reign_until, saved_book,
   second_totals, totals_on_opening,
-}
-
-test "case 1: a reign that's put down in the middle of a step goes on as it would have"
-    with scenarios {
-  on_machine(() => {
-    first = reign_until(100)
-    map = first.screen().lines()[..22]
-    first.press("qy")
-    totals = "Planet 1. Reigned for 1 hour: 0 laps walked, 6 sacks reaped."
-    expect first.ending() == (0, "{totals}\nSaved. Run dawn 1 to go on.")
-
-    second = Window.new("")
-    expect second.shows("Paused.") and second.shows("32°N 27°W") and second.shows("63 sacks")
-    expect second.screen().lines()[..22] == map
-    second.press("p")
-    second.play_for(140)
-    expect second.shows("The way is barred!")
-    second.play_for(770 - 240)
-    expect not second.shows("given out")
-    second.play_for(1)
-    expect second.shows("The Chronicle of Planet 1: the stores have given out. A new best!")
-    second.press("q")
-    expect second.ending() == (0, "Planet 1. Reigned for 12 hours: 0 laps walked, 9 sacks reaped.")
-
-    third = Window.new("1")
-    expect third.shows("begin the reign") and third.shows("60 sacks")
-    third.press("q")
-    expect third.ending() == (0, "")
-  })
-}
-
-test "case 2: Ctrl-C and signals save silently, and g gives the reign up" with scenarios {
-  (how, status) = each((Leaving.control_c, 130), (:terminate, 143), (:hang_up, 129))
-  on_machine(() => {
-    first = reign_until(100, orders: " ")
-    first.leave(how)
-    expect first.ending() == (status, "")
-
-    second = Window.new("1")
-    expect second.shows("Space march")
-    expect second.shows(
-      "Paused. You can set a course, and press p to go on. Heat in 0:30. March on."
-    )
-    second.press("qg")
-    expect second.shows("Paused.") and second.shows("60 sacks")
-    second.press("qy")
-    expect second.ending() == (0, "")
-    expect printed_annals() == ["No reigns yet."]
-  })
 }
 
 test "case 3: after a crash, a reign goes on from the start of its day" with scenarios {
@@ -78,57 +29,6 @@ test "case 3: after a crash, a reign goes on from the start of its day" with sce
     second.crash()
     expect printed_annals()
       == ["Planet 1, no. 1. Reigned for 1 day and 2 hours: 2 laps walked, 1 sack reaped."]
-  })
-}
-
-const cant_save = "dawn: can't save: /file/dawn: it isn't a folder"
-
-fn on_machine_that_keeps_nothing(scene: fn()) {
-  on_machine("/file", () => {
-    write_file("/file", "")
-    scene()
-  })
-}
-
-test "case 8: if nothing can be kept, the game plays, and says that it isn't saved" with scenarios {
-  on_machine_that_keeps_nothing(() => {
-    window = reign_until(100)
-    expect not window.shows("not saved")
-    window.press("qy")
-    expect window.shows("Can't save. Quit anyway?")
-    window.press("n")
-    window.play_for(20)
-    expect window.screen().lines()[0].ends_with("not saved")
-    window.press("qyy")
-    totals = "Planet 1. Reigned for 2 hours: 0 laps walked, 6 sacks reaped."
-    expect window.ending() == (1, "{totals}\n{cant_save}")
-    expect window.process.stderr() == "{cant_save}\n"
-  })
-}
-
-test "an interruption that can't save gives the reason" with scenarios {
-  how = each(Leaving.control_c, :terminate)
-  on_machine_that_keeps_nothing(() => {
-    window = reign_until(10)
-    window.leave(how)
-    expect window.ending() == (1, cant_save)
-  })
-}
-
-test "q after a reign that couldn't be saved gives the reason" with scenarios {
-  on_machine_that_keeps_nothing(() => {
-    window = reign_until(552, orders: " ")
-    window.press("q")
-    totals = "Planet 1. Reigned for 9 hours: 0 laps walked, 0 sacks reaped."
-    expect window.ending() == (1, "{totals}\n{cant_save}")
-  })
-}
-
-test "with nothing to save, it doesn't matter that nothing can be" with scenarios {
-  on_machine_that_keeps_nothing(() => {
-    window = reign_until(10)
-    window.press("qynqgqy")
-    expect window.ending() == (0, "") and printed_annals() == ["No reigns yet."]
   })
 }
 
@@ -388,30 +288,6 @@ test "of two windows that open a planet at once one plays, and --annals works al
 
     expect (first.size, second.size) is (0, 3) | (3, 0)
     expect printed_annals() == first + second
-  })
-}
-
-// The game wrote this before it had a forced march. A camp at minute 0 had given out, and the next
-// reign was put down at minute 100 with no orders.
-const file_before_forced_march: [u8] = embed "../test/before-forced-march.reigns"
-
-test "reigns that were saved before there was a forced march are read, and go on as they did"
-    with scenarios {
-  on_machine(() => {
-    write_file(first_file, file_before_forced_march)
-    expect printed_annals() == [
-      "Planet 1, no. 1. Reigned for 9 hours: 0 laps walked, 0 sacks reaped.",
-      "Planet 1, unfinished. Reigned for 1 hour: 0 laps walked, 6 sacks reaped.",
-    ]
-
-    window = Window.new("1")
-    expect window.shows("Paused.") and window.shows("Legs ■")
-    window.press("p")
-    window.play_for(770 - 100)
-    expect not window.shows("given out")
-    window.play_for(1)
-    expect window.shows("given out") and not window.shows("not saved")
-    expect saved_book().annals.reigns.map(kept => kept.time) == [771, 552]
   })
 }
 

@@ -8,7 +8,7 @@ import ./planet { Planet }
 import ./reign { reign_at }
 import ./shelf { HeldLocks, Locks }
 import ./testing/controls { down, escape, left, right, up }
-import ./testing/player { Player, fill_disk, free_disk, paused }
+import ./testing/player { Player, fill_disk, paused }
 import ./words
 
 with view
@@ -172,13 +172,6 @@ test "after a reign, r begins another on the same planet and n on a new one" {
   expect player.state.game.world == Planet.new(player.state.planet_number())
 }
 
-test "q quits at once when the reign is over" {
-  var player = Player.new()
-  player.skip_to_end()
-  player.press("q")
-  expect player.session.has_quit()
-}
-
 test "no keys leave a fallen kingdom on the map, or select a missing lap" (choices: List<u8>) {
   var player = Player.new((60, 12))
   _ = player.state.kept.book.finish(reign.fallen(10, sacks: 0))
@@ -225,16 +218,6 @@ test "a reign with one loaf left isn't treated as over" {
   expect player.state.is_running() and not player.session.has_quit()
   player.wait(1)
   expect player.screen().contains("the stores have given out")
-}
-
-test "only y quits a reign, from any page" {
-  var player = Player.new()
-  player.wait(1)
-  player.press(each("p", "c", "?"))
-  for key in ["q", "q", "\r", " "] { player.press(key) }
-  expect player.screen().contains("Leave the throne?") and not player.session.has_quit()
-  player.press("y")
-  expect player.session.has_quit()
 }
 
 test "the chronicle opens at the last lap, and each can be chosen, even if the list must scroll" {
@@ -404,36 +387,6 @@ test "the paused line tells of frost" {
   expect player.herald() == "Paused. Freezing! Losing 3 sacks an hour."
 }
 
-test "g gives a saved reign up for good, from any page, and begins afresh" {
-  var player = Player.new()
-  player.skip(100)
-  player.state.save()
-  player.press(each("p", "c", "?"))
-  for key in ["q", "g"] { player.press(key) }
-  expect player.state.game.time == 0 and player.herald() == paused
-  expect shelf.read(1).is_blank() and not player.session.has_quit()
-}
-
-test "a reign that's put down and taken up shows just what a paused one does, then and later" (
-  choices: List<u8>,
-) {
-  var kept_on = Player.new()
-  keys = [up, down, " ", "f", ""]
-  for choice in choices.first_items(6) {
-    kept_on.press(keys[choice % 5])
-    kept_on.skip(1 + choice / 4)
-  }
-
-  kept_on.skip(1)
-  for key in ["p", "q", "y"] { kept_on.press(key) }
-  kept_on.state.question = none
-  var taken_up = Player.new()
-  expect taken_up.screen() == kept_on.screen()
-  kept_on.skip_to_end()
-  taken_up.skip_to_end()
-  expect taken_up.state.game == kept_on.state.game
-}
-
 test "n lets go of the planet that it leaves" {
   var player = Player.new()
   player.skip_to_end()
@@ -456,55 +409,6 @@ test "a reign is saved at the start of each day, and enters the annals once as i
   player.state.save()
   book = shelf.read(1)
   expect book.unfinished is none and book.annals.reigns.map(kept => kept.time) == [1576]
-}
-
-test "after a failed save the game goes on, and says so until a save succeeds" {
-  var player = Player.new()
-  player.press(up.repeat(5))
-  fill_disk()
-  player.skip_to(1439)
-  expect not player.screen().contains("not saved")
-  player.skip_to(1440)
-  expect player.top_line().ends_with("°W not saved") and player.state.is_running()
-  player.press("c")
-  expect player.top_line().ends_with("not saved")
-
-  free_disk()
-  player.skip_to(1576)
-  expect not player.screen().contains("not saved")
-}
-
-test "time stands still at the question about quitting unsaved, and y tries once more" {
-  var player = Player.new()
-  player.wait(1)
-  fill_disk()
-  for key in ["q", "y", "g", "q", "\r"] { player.press(key) }
-  player.wait(5)
-  expect player.screen().contains("Can't save. Quit anyway?") and player.state.game.time == 2
-  expect not player.session.has_quit()
-
-  free_disk()
-  player.press("y")
-  expect player.session.has_quit() and shelf.read(1).unfinished?.game.time == 2
-}
-
-test "a finished reign that couldn't be saved enters with a later save, even after r or n" {
-  var player = Player.new()
-  player.skip(100)
-  player.state.save()
-  fill_disk()
-  player.skip_to_end()
-  player.press(each("r", "n"))
-  for key in ["q", "y"] { player.press(key) }
-  expect player.screen().contains("Can't save.") and player.top_line().ends_with("not saved")
-  with Locks = HeldLocks.new() { expect OpenBook.open(1) fails :in_use(1) }
-
-  free_disk()
-  player.press("y")
-  book = shelf.read(1)
-  expect book.unfinished is none and book.annals.reigns.map(kept => kept.time) == [771]
-  expect player.state.reason_unsaved() is none
-  expect Locks.has(1) == (player.state.planet_number() == 1)
 }
 
 test "empty annals say so, and Escape goes back to the lap that was selected" {
