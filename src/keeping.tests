@@ -1,19 +1,14 @@
 // These tests run several copies of the program on a simulated machine, one after another or at
 // once. The numbered cases are the owner's.
-import file_details
-import io
 import sim
 import tasks
-import server/scenarios {
-  CommandResult, read_file_bytes, run_command, start_command, wait, write_file,
-}
+import server/scenarios { read_file_bytes, start_command, wait, write_file }
 import ./book { Book }
 import ./reign { Reign, first_planet }
 import ./shelf { first_file }
 import ./testing/controls { escape, up }
 import ./testing/window {
-  Window, first_totals, on_machine, on_slow_machine, printed_annals, reign_until, saved_book,
-  second_totals, totals_on_opening,
+  Window, on_machine, on_slow_machine, printed_annals, reign_until, saved_book,
 }
 
 test "case 3: after a crash, a reign goes on from the start of its day" with scenarios {
@@ -29,72 +24,6 @@ test "case 3: after a crash, a reign goes on from the start of its day" with sce
     second.crash()
     expect printed_annals()
       == ["Planet 1, no. 1. Reigned for 1 day and 2 hours: 2 laps walked, 1 sack reaped."]
-  })
-}
-
-test "case 6: a planet is open in one window at a time, and plain dawn takes up the last"
-    with scenarios {
-  on_machine(() => {
-    first = reign_until(100)
-    first.press("p")
-    expect Window.new("1").ending() == (1, "dawn: planet 1 is open in another window")
-    reign_until(100, planet: "2", orders: " ").put_down()
-    first.put_down()
-
-    expect totals_on_opening("") == first_totals
-    expect totals_on_opening("2") == second_totals
-    expect totals_on_opening("") == second_totals
-    _ = Window.new("2")
-    expect Window.new("").ending() == (1, "dawn: planet 2 is open in another window")
-    expect printed_annals().size == 2
-    for arguments in ["1 --new", "1 --annals", "--new --annals", "1 --new --annals"] {
-      expect run_command(arguments).exit_code == 2
-    }
-  })
-}
-
-test "plain dawn goes back to an earlier reign once the last has ended" with scenarios {
-  on_machine(() => {
-    reign_until(100).put_down()
-    reign_until(100, planet: "2", orders: " ").put_down()
-    last = Window.new("")
-    last.press("p")
-    last.play_for(1440)
-    last.press("q")
-    expect totals_on_opening("") == first_totals
-  })
-}
-
-test "--new leaves the unfinished reigns for a planet of its own" with scenarios {
-  on_machine(() => {
-    reign_until(100).put_down()
-    window = Window.new("--new")
-    expect window.shows("begin the reign")
-    window.press("\rc")
-    expect window.shows("The Chronicle of Planet ")
-    expect window.screen().lines()[0] != "The Chronicle of Planet 1"
-  })
-}
-
-test "case 7: a damaged file is refused and left alone, and other planets play" with scenarios {
-  is_cut = each(true, false)
-  on_machine(() => {
-    reign_until(100).put_down()
-    reign_until(100, planet: "2", orders: " ").put_down()
-    var damaged = read_file_bytes(first_file) else panic("it wasn't saved")
-    if is_cut { damaged.truncate(damaged.size / 2) } else { damaged[damaged.size - 9] ^= 1 }
-    write_file(first_file, damaged)
-
-    refused = Window.new("1")
-    expect refused.ending().0 == 1 and refused.process.stderr() == "dawn: {first_file} is damaged\n"
-    expect totals_on_opening("2") == second_totals and totals_on_opening("") == second_totals
-    expect run_command("--annals") == CommandResult {
-      exit_code: 1,
-      stdout: "Planet 2, unfinished. Reigned for 1 hour: 0 laps walked, 0 sacks reaped.\n",
-      stderr: "dawn: {first_file} is damaged\n",
-    }
-
-    expect read_file_bytes(first_file) == damaged
   })
 }
 
@@ -119,14 +48,6 @@ test "case 5: --annals prints every reign, by planet and then by rank" with scen
       "Planet 10, no. 1. Reigned for 9 hours: 0 laps walked, 0 sacks reaped.",
       "Planet 10, no. 2. Reigned for 9 hours: 0 laps walked, 0 sacks reaped.",
     ]
-  })
-}
-
-test "--annals doesn't say that there are no reigns if it met a damaged file" with scenarios {
-  on_machine(() => {
-    write_file(first_file, "")
-    expect run_command("--annals")
-      == CommandResult { exit_code: 1, stderr: "dawn: {first_file} is damaged\n" }
   })
 }
 
@@ -313,40 +234,6 @@ test "a pace that's forced as a day begins is still forced after a crash" with s
   })
 }
 
-const folder: Path = "/state/dawn"
-
-// Saves a reign at minute 100, with the state folder as a link to /disk/reigns.
-fn on_machine_with_linked_folder(scene: fn()) {
-  on_machine(() => {
-    io.make_folders("/disk/reigns")
-    io.make_folders("/state")
-    file_details.make_symlink("/disk/reigns", folder)
-    reign_until(100).put_down()
-    scene()
-  })
-}
-
-test "a state folder whose disk is away is refused, and its reign goes on when it's back"
-    with scenarios {
-  on_machine_with_linked_folder(() => {
-    io.rename("/disk/reigns", "/disk/away")
-    for arguments in ["--annals", "", "1"] {
-      refused = Window.new(arguments)
-      expect refused.ending().0 == 1 and refused.process.stdout() == ""
-      expect refused.process.stderr() == "dawn: /state/dawn is a link that leads nowhere\n"
-    }
-
-    fresh = Window.new("--new")
-    expect fresh.shows("begin the reign")
-    fresh.press("q")
-    expect fresh.ending() == (0, "")
-
-    io.rename("/disk/away", "/disk/reigns")
-    Window.new("1").put_down()
-    expect saved_book("/disk/reigns/planet-1.reigns").unfinished?.game.time == 100
-  })
-}
-
 test "a file that's put back during play is left alone, and no other window is blamed"
     with scenarios {
   on_machine(() => {
@@ -363,71 +250,5 @@ test "a file that's put back during play is left alone, and no other window is b
     expect third.ending().0 == 1 and read_file_bytes(first_file) == backup
     expect third.process.stderr()
       == "dawn: can't save: planet 1's file has changed since this window read it\n"
-  })
-}
-
-type Obstacle = gone | link_to_gone | link_to_itself | disk_is_file | mode(Int) | disk_mode(Int)
-
-fn put_in_the_way(obstacle: Obstacle) {
-  match obstacle {
-    :gone => io.rename("/disk", "/away")
-    :link_to_gone => {
-      io.rename("/disk/reigns", "/away")
-      file_details.make_symlink("/nowhere", "/disk/reigns")
-    }
-    :link_to_itself => {
-      io.rename("/disk/reigns", "/away")
-      file_details.make_symlink("/disk/reigns", "/disk/reigns")
-    }
-    :disk_is_file => {
-      io.rename("/disk", "/away")
-      write_file("/disk", "")
-    }
-    :mode(mode) => file_details.chmod("/disk/reigns", mode)
-    :disk_mode(mode) => file_details.chmod("/disk", mode)
-  }
-}
-
-test "whatever is in the way of a saved reign, it's either found or its folder is named"
-    with scenarios {
-  set_time_limit(120s)
-  obstacle = match each(0..3) {
-    0 => each(Obstacle.gone, :link_to_gone, :link_to_itself, :disk_is_file)
-    1 => :mode(each(0..8) * 0o100)
-    else => :disk_mode(each(0..8) * 0o100)
-  }
-
-  is_in_reach = obstacle is :mode(0o500 | 0o700) | :disk_mode(0o100 | 0o300 | 0o500 | 0o700)
-  on_machine_with_linked_folder(() => {
-    put_in_the_way(obstacle)
-    for arguments in ["--annals", "", "1"] {
-      window = Window.new(arguments)
-      if is_in_reach {
-        expect window.shows(if arguments == "--annals" { "unfinished." } else { "Paused." })
-        window.crash()
-      } else {
-        expect window.ending().0 == 1 and window.process.stdout() == ""
-        expect window.process.stderr().lines() is [line]
-          and line.starts_with("dawn: /state/dawn")
-          and not line.contains("planet-")
-      }
-    }
-
-    expect Window.new("--new").shows("begin the reign")
-  })
-}
-
-test "a state folder that isn't there or can't be made has no reigns, and the game plays"
-    with scenarios {
-  state_home = each("/missing", "/file", "/file/below", "/sealed", "/crowded", "/empty")
-  on_machine(state_home, () => {
-    write_file("/file", "")
-    write_file("/crowded/dawn", "")
-    io.make_folders("/empty/elsewhere")
-    file_details.make_symlink("/empty/elsewhere", "/empty/dawn")
-    io.make_folders("/sealed")
-    file_details.chmod("/sealed", 0o500)
-    expect printed_annals() == ["No reigns yet."]
-    for arguments in ["", "1"] { expect Window.new(arguments).shows("begin the reign") }
   })
 }

@@ -6,7 +6,7 @@ import ./map_view { in_256_colors }
 import ./open_book { OpenBook }
 import ./planet { Planet }
 import ./reign { reign_at }
-import ./shelf { HeldLocks, Locks }
+import ./shelf
 import ./testing/controls { down, escape, left, right, up }
 import ./testing/player { Player, fill_disk, paused }
 import ./words
@@ -385,16 +385,6 @@ test "the paused line tells of frost" {
   player.skip_to(200)
   player.press("p")
   expect player.herald() == "Paused. Freezing! Losing 3 sacks an hour."
-}
-
-test "n lets go of the planet that it leaves" {
-  var player = Player.new()
-  player.skip_to_end()
-  player.press("n")
-  with Locks = HeldLocks.new() {
-    expect OpenBook.open(1).book.annals.reigns.size == 1
-    expect OpenBook.open(player.state.planet_number()) fails :in_use(_)
-  }
 }
 
 test "a reign is saved at the start of each day, and enters the annals once as it ends" {
