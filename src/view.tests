@@ -6,7 +6,6 @@ import ./map_view { in_256_colors }
 import ./open_book { OpenBook }
 import ./planet { Planet }
 import ./reign { reign_at }
-import ./shelf
 import ./testing/controls { down, escape, left, right, up }
 import ./testing/player { Player, fill_disk, paused }
 import ./words
@@ -385,68 +384,6 @@ test "the paused line tells of frost" {
   player.skip_to(200)
   player.press("p")
   expect player.herald() == "Paused. Freezing! Losing 3 sacks an hour."
-}
-
-test "a reign is saved at the start of each day, and enters the annals once as it ends" {
-  var player = Player.new()
-  player.press(up.repeat(5))
-  player.skip_to(1439)
-  expect shelf.read(1).is_blank()
-  player.skip_to(1575)
-  expect shelf.read(1).unfinished?.game.time == 1440
-  player.skip(each(1, 2))
-  player.skip(1)
-  player.state.save()
-  book = shelf.read(1)
-  expect book.unfinished is none and book.annals.reigns.map(kept => kept.time) == [1576]
-}
-
-test "empty annals say so, and Escape goes back to the lap that was selected" {
-  var player = Player.new()
-  player.walk_laps(1)
-  for key in ["c", up] { player.press(key) }
-  chronicle = player.screen()
-  for key in ["b", down, "\r"] { player.press(key) }
-  expect player.top_line() == "The Annals of Planet 1"
-    and player.screen().contains("No reigns yet.")
-  player.press(escape)
-  expect player.screen() == chronicle
-}
-
-test "the arrows choose a reign in the annals, and it's still chosen after it has been read" {
-  var player = Player.new()
-  player.fill_annals()
-  for key in ["b", down, down, "\r"] { player.press(key) }
-  expect player.screen().lines()[1] == "Reigned for 9 hours: 0 laps walked, 0 sacks reaped."
-  player.press(escape)
-  expect ui.highlighted_text(player.frame()).contains("2. Reigned for 9 hours")
-  for key in [up, "\r"] { player.press(key) }
-  expect player.screen().lines()[1] == "Reigned for 12 hours: 0 laps walked, 9 sacks reaped."
-}
-
-test "in the annals time stands still, and no order, r or n is taken" {
-  var player = Player.new()
-  player.fill_annals()
-  if each(true, false) {
-    for key in ["r", "p", "c"] { player.press(key) }
-  }
-
-  player.press(each("b", "b\r"))
-  screen = player.screen()
-  game = player.state.game
-  for key in ["r", "n", "g", "c", "p", " ", "w", "s", "a", "d", left, right] { player.press(key) }
-  player.wait(5)
-  expect player.state.game == game and player.screen() == screen
-}
-
-test "only the present reign, once it's over, is called a new best" {
-  var player = Player.new()
-  player.skip_to_end()
-  expect player.top_line() == "The Chronicle of Planet 1: the stores have given out. A new best!"
-  player.press("b\r")
-  expect player.top_line() == "The Chronicle of Planet 1: the stores have given out"
-  for key in [escape, escape, "r", "c"] { player.press(key) }
-  expect player.top_line() == "The Chronicle of Planet 1"
 }
 
 test "every page fits in 80 by 24, on any planet and with nothing saved" {

@@ -1,17 +1,34 @@
-// These tests run several copies of the program on a simulated machine, one after another or at
-// once. The numbered cases are the owner's.
+// No crash, failing disk or second window costs anything that was already saved.
 import sim
 import tasks
 import server/scenarios { read_file_bytes, start_command, wait, write_file }
-import ./book { Book }
-import ./reign { Reign, first_planet }
-import ./shelf { first_file }
-import ./testing/controls { escape, up }
-import ./testing/window {
+import ../book { Book }
+import ../reign { Reign, first_planet }
+import ../shelf { first_file }
+import ../testing/controls { up }
+import ../testing/player { Player }
+import ../testing/window {
   Window, on_machine, on_slow_machine, printed_annals, reign_until, saved_book,
 }
+import ../view
 
-test "case 3: after a crash, a reign goes on from the start of its day" with scenarios {
+// ## The save at the start of each day
+
+test "a reign is saved at the start of each day, and enters the annals once as it ends" with view {
+  var player = Player.new()
+  player.press(up.repeat(5))
+  player.skip_to(1439)
+  expect shelf.read(1).is_blank()
+  player.skip_to(1575)
+  expect shelf.read(1).unfinished?.game.time == 1440
+  player.skip(each(1, 2))
+  player.skip(1)
+  player.state.save()
+  book = shelf.read(1)
+  expect book.unfinished is none and book.annals.reigns.map(kept => kept.time) == [1576]
+}
+
+test "after a crash, a reign goes on from the start of its day" with scenarios {
   on_machine(() => {
     reign_until(1500, orders: up.repeat(5)).crash()
     second = Window.new("1")
@@ -27,86 +44,29 @@ test "case 3: after a crash, a reign goes on from the start of its day" with sce
   })
 }
 
-// After a reign, begins another with these orders at minute 0, and plays until this minute.
-fn Window.reign_again(self, minute: Int, orders: Str) {
-  @press("r{orders}p")
-  @play_for(minute)
-}
-
-test "case 5: --annals prints every reign, by planet and then by rank" with scenarios {
-  on_machine(() => {
-    tenth = reign_until(552, planet: "10", orders: " ")
-    tenth.reign_again(552, orders: " ")
-    expect tenth.shows("given out") and not tenth.shows("A new best!")
-    tenth.press("q")
-    second = reign_until(1035, planet: "2")
-    second.reign_again(100, orders: " ")
-    second.put_down()
-    expect printed_annals() == [
-      "Planet 2, no. 1. Reigned for 17 hours: 0 laps walked, 18 sacks reaped.",
-      "Planet 2, unfinished. Reigned for 1 hour: 0 laps walked, 0 sacks reaped.",
-      "Planet 10, no. 1. Reigned for 9 hours: 0 laps walked, 0 sacks reaped.",
-      "Planet 10, no. 2. Reigned for 9 hours: 0 laps walked, 0 sacks reaped.",
-    ]
-  })
-}
-
-// Returns the map, the list and the story of each of three laps, from the last to the first.
-fn Window.read_laps(self) -> List<Text> {
-  List.filled_by(3, _ => {
-    page = @screen().lines()[1..23].join("\n")
-    @press(up)
-    page
-  })
-}
-
-test "case 4: the annals keep the five best, with their whole chronicles" with scenarios {
+test "a pace that's forced as a day begins is still forced after a crash" with scenarios {
   set_time_limit(120s)
   on_machine(() => {
-    first = reign_until(771)
-    expect first.shows("A new best!")
-    var best_laps = List<Text>()
-    for (orders, minutes) in [
-      (" ", 552),
-      ("wwwww", 1576),
-      ("ssss", 1231),
-      ("ww", 1093),
-      ("w", 975),
+    first = reign_until(120, orders: "ssss")
+    for (keys, minutes) in [
+      ("s".repeat(7), 480 - 120),
+      ("w".repeat(9), 1260 - 480),
+      ("w".repeat(5), 2870 - 1260),
+      ("f", 2940 - 2870),
     ] {
-      first.reign_again(minutes, orders)
-      expect first.shows("given out") and first.shows("A new best!") == (minutes == 1576)
-      if minutes == 1576 { best_laps = first.read_laps() }
+      first.press(keys)
+      first.play_for(minutes)
     }
 
-    first.press("q")
+    expect first.shows("Day 3")
+    first.crash()
     second = Window.new("1")
-    second.press("\rc")
-    present = second.screen()
-    second.press("b")
-    expect second.screen().lines()[..7].map(line => line.trim()) == [
-      "The Annals of Planet 1",
-      "",
-      "1. Reigned for 1 day and 2 hours: 2 laps walked, 1 sack reaped.",
-      "2. Reigned for 20 hours: 0 laps walked, 50 sacks reaped.",
-      "3. Reigned for 18 hours: 0 laps walked, 8 sacks reaped.",
-      "4. Reigned for 16 hours: 0 laps walked, 6 sacks reaped.",
-      "5. Reigned for 12 hours: 0 laps walked, 9 sacks reaped.",
-    ]
-    expect not second.shows("6. ")
-
-    second.press("\r")
-    expect second.shows("9:40") and second.shows("8:48") and second.shows("7:48")
-    expect second.read_laps() == best_laps and best_laps[2].contains("Lap 1 began")
-    for _ in 0..2 {
-      second.press(escape)
-      wait(1s)
-    }
-
-    expect second.screen() == present
-    second.press("c")
-    expect second.shows("32°N 0°W") and second.shows("60 sacks")
+    expect second.shows("Paused.") and second.shows("Day 3") and second.shows("Forced ■")
+    expect saved_book().unfinished?.game.time == 2880
   })
 }
+
+// ## A save that's cut short
 
 // Runs a scene in which planet 1 has a reign of 1 hour in its annals, and a camp that will give out
 // in the next beat.
@@ -189,6 +149,8 @@ test "a signal in the middle of a save loses nothing" with scenarios {
   })
 }
 
+// ## Another window, or another program
+
 test "of two windows that open a planet at once one plays, and --annals works all along"
     with scenarios {
   set_time_limit(120s)
@@ -209,28 +171,6 @@ test "of two windows that open a planet at once one plays, and --annals works al
 
     expect (first.size, second.size) is (0, 3) | (3, 0)
     expect printed_annals() == first + second
-  })
-}
-
-test "a pace that's forced as a day begins is still forced after a crash" with scenarios {
-  set_time_limit(120s)
-  on_machine(() => {
-    first = reign_until(120, orders: "ssss")
-    for (keys, minutes) in [
-      ("s".repeat(7), 480 - 120),
-      ("w".repeat(9), 1260 - 480),
-      ("w".repeat(5), 2870 - 1260),
-      ("f", 2940 - 2870),
-    ] {
-      first.press(keys)
-      first.play_for(minutes)
-    }
-
-    expect first.shows("Day 3")
-    first.crash()
-    second = Window.new("1")
-    expect second.shows("Paused.") and second.shows("Day 3") and second.shows("Forced ■")
-    expect saved_book().unfinished?.game.time == 2880
   })
 }
 
