@@ -5,25 +5,6 @@ import ./view
 
 with view
 
-// Returns "Legs" or "Forced", as the second line has it.
-fn Player.pace(edit self) -> Text {
-  [.., pace, _bar] = @screen().lines()[1].words().list() else panic("there's no second line")
-  pace
-}
-
-// Walks so many steps, and returns the minute at which each ends.
-fn Player.step_ends(edit self, steps: Size) -> List<Int> {
-  List.filled_by(steps, _ => {
-    from = @state.game.realm.cell
-    while @state.game.realm.cell == from {
-      expect not @state.game.is_resting() and not @state.game.is_over()
-      @skip(1)
-    }
-
-    @state.game.time
-  })
-}
-
 const forced_march = "Forced march! The legs tire fast."
 
 // ## Forcing the pace

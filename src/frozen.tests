@@ -4,7 +4,7 @@ import tasks
 import ./main
 import ./reign { Order, Reign, first_planet }
 import ./shelf { first_file }
-import ./testing/controls { Leaving, time_of }
+import ./testing/controls { Leaving, time_of, up }
 
 with main
 
@@ -28,12 +28,18 @@ FrozenTerminal is Stdout {
   }
 }
 
-// Plays planet 1 from the start, and freezes when the reign is this many minutes old.
-fn play_with_freeze(minute: Int, length: Duration, size: (Int, Int) = (80, 24)) -> u8 {
+// Plays planet 1 with these orders at minute 0, and freezes when the reign is this many minutes
+// old.
+fn play_with_freeze(
+  minute: Int,
+  length: Duration,
+  size: (Int, Int) = (80, 24),
+  orders: Str = "",
+) -> u8 {
   sim.set_max_delay(0ms)
   Env.arguments = ["1"]
   (Terminal.columns, Terminal.rows) = size
-  Stdin.after(0s, "\r")
+  Stdin.after(0s, "\r{orders}")
   from = Clock.monotonic() + time_of(minute)
   status = with Stdout = FrozenTerminal { from, until: from + length } { main.main() }
   expect Log.lines.is_empty() and Terminal.mode is :normal
@@ -121,6 +127,19 @@ test "a reign that's left alone through a freeze ends at the minute that it woul
   Stdin.after(30s + time_of(800), "q")
   expect play_with_freeze(66, 30s, size: (20, 3)) == 0
   expect shelf.read(1).annals.reigns.map(kept => kept.time) == [771]
+}
+
+test "a freeze late in a reign doesn't end it, and SIGTERM then saves it" {
+  run_as_written()
+  set_time_limit(120s)
+  status = leave_after(time_of(1000) + 30s, :terminate)
+  expect play_with_freeze(1000, 1h, orders: up.repeat(5)) == status
+
+  Stdout.out.clear()
+  Env.arguments = ["--annals"]
+  expect main.main() == 0
+  expect Stdout.out.utf8_lossy().lines() is [line]
+    and line.starts_with("Planet 1, unfinished. Reigned for 16 hours:")
 }
 
 test "a reign is saved before Ctrl-Z gives the terminal to the shell, where it may freeze" {

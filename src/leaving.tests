@@ -1,5 +1,5 @@
 // Each way of leaving a reign: what it asks, what it saves and what it prints.
-import server/scenarios
+import server/scenarios { wait }
 import ./shelf
 import ./testing/controls { Leaving }
 import ./testing/player { Player, paused }
@@ -16,6 +16,18 @@ test "only y quits a reign, from any page" with view {
   expect player.screen().contains("Leave the throne?") and not player.session.has_quit()
   player.press("y")
   expect player.session.has_quit()
+}
+
+test "at minute 0, q asks on the map, but quits at once from the help" with scenarios {
+  on_machine(() => {
+    window = Window.new("1")
+    window.press("\rq")
+    expect window.shows("Leave the throne?")
+    window.press("n?")
+    expect window.shows("begin the reign") and not window.shows("Leave the throne?")
+    window.press("q")
+    expect window.ending() == (0, "")
+  })
 }
 
 test "q quits at once when the reign is over" with view {
@@ -54,5 +66,34 @@ test "Ctrl-C and signals save silently, and g gives the reign up" with scenarios
     second.press("qy")
     expect second.ending() == (0, "")
     expect printed_annals() == ["No reigns yet."]
+  })
+}
+
+// ## Ctrl-Z
+
+test "Ctrl-Z saves on any page and keeps the planet open, and fg shows what was there"
+    with scenarios {
+  (keys, page) = each(
+    ("p", "Paused."),
+    ("c", "The Chronicle"),
+    ("cb", "The Annals"),
+    ("?", "The Kingdom of Dawn"),
+    ("q", "Leave the throne?"),
+  )
+  on_machine(() => {
+    window = reign_until(100)
+    window.press(keys)
+    screen = window.screen()
+    expect screen.contains(page)
+
+    window.press("\x1a")
+    expect window.screen().is_blank()
+    expect printed_annals()
+      == ["Planet 1, unfinished. Reigned for 1 hour: 0 laps walked, 6 sacks reaped."]
+    expect Window.new("1").ending() == (1, "dawn: planet 1 is open in another window")
+
+    window.process.signal(:cont)
+    wait(1s)
+    expect window.screen() == screen
   })
 }

@@ -1,13 +1,14 @@
 // If a save fails, the game goes on, says so, and tries again.
+import io
 import server/scenarios { write_file }
 import ../open_book { OpenBook }
 import ../shelf { HeldLocks, Locks }
 import ../testing/controls { Leaving, up }
 import ../testing/player { Player, fill_disk, free_disk }
-import ../testing/window { on_machine, printed_annals, reign_until }
+import ../testing/window { on_machine, on_machine_with_linked_folder, printed_annals, reign_until }
 import ../view
 
-// ## A disk that fills up
+// ## A disk that fills up, or goes away
 
 test "after a failed save the game goes on, and says so until a save succeeds" with view {
   var player = Player.new()
@@ -57,6 +58,21 @@ test "a finished reign that couldn't be saved enters with a later save, even aft
   expect book.unfinished is none and book.annals.reigns.map(kept => kept.time) == [771]
   expect player.state.reason_unsaved() is none
   expect Locks.has(1) == (player.state.planet_number() == 1)
+}
+
+test "a new planet that's played while the disk is away is saved once it's back" with scenarios {
+  on_machine_with_linked_folder(() => {
+    io.rename("/disk/reigns", "/disk/away")
+    window = reign_until(10, planet: "--new")
+    window.press("qy")
+    expect window.shows("Can't save. Quit anyway?")
+
+    io.rename("/disk/away", "/disk/reigns")
+    window.press("y")
+    expect window.ending().0 == 0
+    kept = printed_annals()
+    expect kept.size == 2 and kept.all(line => line.contains(", unfinished."))
+  })
 }
 
 // ## A machine that can keep nothing
@@ -109,5 +125,28 @@ test "with nothing to save, it doesn't matter that nothing can be" with scenario
     window = reign_until(10)
     window.press("qynqgqy")
     expect window.ending() == (0, "") and printed_annals() == ["No reigns yet."]
+  })
+}
+
+test "\"not saved\" outlasts a reign that's given up, though leaving then loses nothing"
+    with scenarios {
+  on_machine_that_keeps_nothing(() => {
+    window = reign_until(100)
+    window.press("qynqg")
+    expect window.shows("60 sacks") and window.screen().lines()[0].ends_with("not saved")
+    window.press("qy")
+    expect window.ending() == (0, "")
+  })
+}
+
+test "with no state folder named, there are no reigns, and the game plays but can't save"
+    with scenarios {
+  on_machine("", () => {
+    expect printed_annals() == ["No reigns yet."]
+    window = reign_until(100)
+    window.press("qyy")
+    expect window.ending().0 == 1
+    expect window.process.stderr()
+      == "dawn: can't save: neither XDG_STATE_HOME nor HOME names a folder\n"
   })
 }

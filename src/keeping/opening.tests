@@ -1,5 +1,5 @@
-// Which planet a window opens, and that only one window has it at a time.
-import server/scenarios { run_command }
+// Which planet the command line opens, and that only one window has it at a time.
+import server/scenarios { CommandResult, run_command }
 import ../open_book { OpenBook }
 import ../shelf { HeldLocks, Locks }
 import ../testing/player { Player }
@@ -59,4 +59,13 @@ test "n lets go of the planet that it leaves" with view {
     expect OpenBook.open(1).book.annals.reigns.size == 1
     expect OpenBook.open(player.state.planet_number()) fails :in_use(_)
   }
+}
+
+test "a planet that isn't a number is refused, and --help gives the usage" with scenarios {
+  on_machine(() => {
+    expect run_command("abc")
+      == CommandResult { exit_code: 2, stderr: "dawn: PLANET has to be an integer (see --help)\n" }
+    help = run_command("--help")
+    expect help.exit_code == 0 and help.stdout.lines()[0] == "usage: dawn [options] [PLANET]"
+  })
 }

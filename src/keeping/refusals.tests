@@ -4,7 +4,8 @@ import io
 import server/scenarios { CommandResult, read_file_bytes, run_command, write_file }
 import ../shelf { first_file }
 import ../testing/window {
-  Window, on_machine, printed_annals, reign_until, saved_book, second_totals, totals_on_opening,
+  Window, on_machine, on_machine_with_linked_folder, printed_annals, reign_until, saved_book,
+  second_totals, totals_on_opening,
 }
 
 // ## Damaged files
@@ -40,19 +41,6 @@ test "--annals doesn't say that there are no reigns if it met a damaged file" wi
 }
 
 // ## The state folder
-
-const folder: Path = "/state/dawn"
-
-// Saves a reign at minute 100, with the state folder as a link to /disk/reigns.
-fn on_machine_with_linked_folder(scene: fn()) {
-  on_machine(() => {
-    io.make_folders("/disk/reigns")
-    io.make_folders("/state")
-    file_details.make_symlink("/disk/reigns", folder)
-    reign_until(100).put_down()
-    scene()
-  })
-}
 
 test "a state folder whose disk is away is refused, and its reign goes on when it's back"
     with scenarios {

@@ -79,3 +79,16 @@ test "reigns that were saved before there was a forced march are read, and go on
     expect saved_book().annals.reigns.map(kept => kept.time) == [771, 552]
   })
 }
+
+// The game wrote this once it had a forced march. The pace was forced at minute 0, and eased at
+// minute 10, when the reign was put down.
+const file_eased_during_step: [u8] = embed "../../test/eased-during-step.reigns"
+
+test "a forced step that was saved after the pace was eased keeps its time" with view {
+  Fs.files[first_file] = file_eased_during_step
+  var player = Player.new()
+  expect player.state.game.time == 10 and player.pace() == "Legs"
+  expect player.step_ends(3) == [21, 49, 77]
+  player.skip_to_end()
+  expect player.state.game.time == 771
+}

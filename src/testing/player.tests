@@ -52,6 +52,25 @@ pub fn Player.skip_to_end(edit self) {
   while not @state.game.is_over() { @skip(24 * 60) }
 }
 
+// Returns "Legs" or "Forced", as the second line has it.
+pub fn Player.pace(edit self) -> Text {
+  [.., pace, _bar] = @screen().lines()[1].words().list() else panic("there's no second line")
+  pace
+}
+
+// Walks so many steps, and returns the minute at which each ends.
+pub fn Player.step_ends(edit self, steps: Size) -> List<Int> {
+  List.filled_by(steps, _ => {
+    from = @state.game.realm.cell
+    while @state.game.realm.cell == from {
+      expect not @state.game.is_resting() and not @state.game.is_over()
+      @skip(1)
+    }
+
+    @state.game.time
+  })
+}
+
 // Walks north to the ice, and then around it.
 pub fn Player.walk_laps(edit self, laps: Int) {
   @press(up.repeat(5))

@@ -1,5 +1,7 @@
 // Runs copies of the whole program on a simulated machine, one after another or at once. A test
 // that uses this says `with scenarios`.
+import file_details
+import io
 import sim
 import extra/tui
 import server/scenarios { HostProcess, read_file_bytes, run_command, start_command, wait }
@@ -23,6 +25,17 @@ pub fn on_slow_machine(state_home: Str = "/state", files: [(Str, [u8])] = [], sc
 pub fn on_machine(state_home: Str = "/state", scene: fn()) {
   sim.set_max_delay(0ms)
   on_slow_machine(state_home, scene)
+}
+
+// Saves a reign at minute 100, with the state folder as a link to /disk/reigns.
+pub fn on_machine_with_linked_folder(scene: fn()) {
+  on_machine(() => {
+    io.make_folders("/disk/reigns")
+    io.make_folders("/state")
+    file_details.make_symlink("/disk/reigns", "/state/dawn")
+    reign_until(100).put_down()
+    scene()
+  })
 }
 
 // The program, running in a terminal of its own.
