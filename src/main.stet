@@ -8,6 +8,7 @@ import extra/term_ui as ui
 import ./app { App }
 import ./backlog
 import ./chronicle_view
+import ./leaving
 import ./open_book { OpenBook }
 import ./shelf { HeldLocks, Locks }
 import ./view
@@ -68,9 +69,9 @@ fn run_view(edit state: App, screen: terminal.Screen) -> ui.Ending {
     })
   }
 
-  // The view saves before it quits. This save comes before the terminal is put back, since that may
-  // never end, and a second Ctrl-C would then kill the program.
-  if ending is :interrupted { as_cleanup(() => state.save()) }
+  // The save comes before the terminal is put back, since that may never end, and a second Ctrl-C
+  // would then kill the program.
+  leaving.save_if_interrupted(edit state, ending)
   if not backlog.catch_up() { _ = tasks.uncanceled(time_to_thaw, backlog.catch_up) }
   ending
 }

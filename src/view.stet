@@ -1,13 +1,15 @@
-// What the screen shows, and what each key does.
+// The pages, and what each key does on them. The keys that leave the game are in leaving.stet.
 import extra/term_ui as ui
-import extra/tui { Key, Run, Style }
+import extra/tui { Key, Style }
 import ./app { App, Bookmark }
 import ./backlog { Backlog }
 import ./chronicle_view
 import ./gauges
 import ./globe
+import ./leaving
 import ./map_view
 import ./reign { Order, Reign }
+import ./widgets { key_line }
 
 // A day takes 43 seconds.
 const beat = 60ms
@@ -50,22 +52,7 @@ pub fn show(edit state: App) {
   }
 
   if state.page is :help { help_dialog(edit state) }
-  match state.question {
-    some(:leave) => leave_dialog(edit state)
-    some(:quit_unsaved) => quit_unsaved_dialog(edit state)
-    none => {}
-  }
-
-  // Q is beside the steering keys, so it asks before it ends a reign.
-  if ui.is_pressed(:char('q')) {
-    if state.game.is_over() { save_and_quit(edit state) } else { state.question = :leave }
-  }
-
-  // Ctrl-Z goes on to stop the program, which may never get the terminal back if that freezes.
-  ui.intercept_keys(event => {
-    if event is :key(:char('z'), :ctrl) { state.save() }
-    false
-  })
+  leaving.show(edit state)
 }
 
 // Keeps a page together in the middle of a large screen.
@@ -231,47 +218,6 @@ fn help_dialog(edit state: App) {
       if ui.is_pressed(key) { state.page = :map }
     }
 
-    if ui.is_pressed(:char('q')) {
-      if state.game.time == 0 { save_and_quit(edit state) } else { state.question = :leave }
-    }
-  })
-}
-
-fn leave_dialog(edit state: App) {
-  ui.dialog("leave", "Leave the throne?", width: :fixed(60), () => {
-    key_line([("y", "save and quit"), ("n", "reign on"), ("g", "give up, and begin afresh")])
-    if ui.is_pressed(:char('y')) {
-      state.save()
-      if state.reason_unsaved() is none { ui.quit() } else { state.question = :quit_unsaved }
-    }
-
-    if ui.is_pressed(:char('n')) or ui.is_pressed(:escape) { state.question = none }
-    if ui.is_pressed(:char('g')) { state.give_up() }
-  })
-}
-
-fn quit_unsaved_dialog(edit state: App) {
-  ui.dialog("unsaved", "Can't save. Quit anyway?", width: :fixed(36), () => {
-    key_line([("y", "quit"), ("n", "reign on")])
-    if ui.is_pressed(:char('y')) { save_and_quit(edit state) }
-    if ui.is_pressed(:char('n')) or ui.is_pressed(:escape) { state.question = none }
-  })
-}
-
-// It quits even if the save fails, and main then gives the reason.
-fn save_and_quit(edit state: App) {
-  state.save()
-  ui.quit()
-}
-
-fn key_line(keys: [(Str, Str)]) {
-  ui.row(gap: 2, () => {
-    for (key, action) in keys {
-      runs = [
-        Run { text: key, style: Style { bold: true } },
-        Run { text: " {action}", style: Style { dim: true } },
-      ]
-      ui.styled_text(runs, wraps: false)
-    }
+    leaving.read_q(edit state)
   })
 }

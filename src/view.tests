@@ -1,6 +1,6 @@
 // A Session runs the view with no terminal.
 import colors
-import extra/tui { Color }
+import extra/tui { Color, Run }
 import ./globe { Cell }
 import ./map_view { in_256_colors }
 import ./open_book { OpenBook }
