@@ -24,8 +24,9 @@ pub data App {
   page: Page = :help,
   is_paused: Bool = false,
   question: Question? = none,
-  // Why the last save failed, until one succeeds.
-  save_failure: Problem? = none,
+  // The top line says "not saved" from a failed save until one succeeds. That can outlast the reign
+  // that wasn't saved, so ask `loss_on_leaving` whether anything is still at stake.
+  last_save_failure: Problem? = none,
 }
 
 // Takes up the planet's unfinished reign, if it has one.
@@ -110,15 +111,15 @@ pub fn App.save(edit self) {
   }
 
   // Whatever couldn't be saved has a reason to be given.
-  claim @is_all_saved() or @save_failure is not none
+  claim @is_all_saved() or @last_save_failure is not none
 
   @kept.book.put_down(@game, Clock.now())
   if @is_all_saved() { return }
 
-  @save_failure = none
-  @kept.save() catch problem { @save_failure = problem }
+  @last_save_failure = none
+  @kept.save() catch problem { @last_save_failure = problem }
   for edit left in @left_behind {
-    left.save() catch problem { @save_failure = problem }
+    left.save() catch problem { @last_save_failure = problem }
   }
 
   @close_saved_planets()
@@ -134,7 +135,8 @@ fn App.close_saved_planets(edit self) {
 
 fn App.is_all_saved(self) -> Bool { @kept.is_saved() and @left_behind.is_empty() }
 
-// Just after a save, this returns why something would be lost by leaving.
-pub fn App.reason_unsaved(self) -> Problem? {
-  if @is_all_saved() { none } else { @save_failure }
+// Just after a save, this returns why something would be lost by leaving. It's none even after a
+// failed save, if the only reign that wasn't saved has since been given up.
+pub fn App.loss_on_leaving(self) -> Problem? {
+  if @is_all_saved() { none } else { @last_save_failure }
 }

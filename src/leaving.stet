@@ -33,7 +33,7 @@ fn leave_dialog(edit state: App) {
     key_line([("y", "save and quit"), ("n", "reign on"), ("g", "give up, and begin afresh")])
     if ui.is_pressed(:char('y')) {
       state.save()
-      if state.reason_unsaved() is none { ui.quit() } else { state.question = :quit_unsaved }
+      if state.loss_on_leaving() is none { ui.quit() } else { state.question = :quit_unsaved }
     }
 
     if ui.is_pressed(:char('n')) or ui.is_pressed(:escape) { state.question = none }

@@ -51,7 +51,7 @@ fn run_on_screen(edit state: App) -> ui.Ending {
 
   // If a signal stopped the program, it exits by that signal once main has returned, unless it has
   // a failed save to report.
-  if state.reason_unsaved() is none { Signals.exit_with_signal(signal) }
+  if state.loss_on_leaving() is none { Signals.exit_with_signal(signal) }
   :interrupted
 }
 
@@ -87,7 +87,7 @@ fn play(take kept: OpenBook) -> u8 {
     Console.print("Planet {state.planet_number()}. {chronicle_view.summary(state.game)}")
   }
 
-  if state.reason_unsaved() is some(problem) { return io.report(1, "dawn: can't save: {problem}") }
+  if state.loss_on_leaving() is some(problem) { return io.report(1, "dawn: can't save: {problem}") }
   if has_totals and not state.game.is_over() {
     Console.print("Saved. Run dawn {state.planet_number()} to go on.")
   }

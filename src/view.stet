@@ -66,7 +66,7 @@ fn centered(width: Size, page: fn()) {
 fn top_line(state: App, content: fn()) {
   ui.row(gap: 1, () => {
     ui.column(width: :fill, content)
-    if state.save_failure is not none {
+    if state.last_save_failure is not none {
       ui.label(not_saved, style: gauges.climate_style(:heat, bold: true))
     }
   })
@@ -122,7 +122,7 @@ fn chronicle_title(state: App, game: Reign) -> Text {
   if state.is_new_best and state.page is :chronicle(_) { subject += ". A new best!" }
 
   // A planet's number can have 19 digits.
-  room = if state.save_failure is none { 80 } else { 80 - 1 - not_saved.size }
+  room = if state.last_save_failure is none { 80 } else { 80 - 1 - not_saved.size }
   title = "The Chronicle of {subject}"
   if title.size <= room { title } else { subject }
 }

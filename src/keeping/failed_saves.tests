@@ -56,7 +56,7 @@ test "a finished reign that couldn't be saved enters with a later save, even aft
   player.press("y")
   book = shelf.read(1)
   expect book.unfinished is none and book.annals.reigns.map(kept => kept.time) == [771]
-  expect player.state.reason_unsaved() is none
+  expect player.state.loss_on_leaving() is none
   expect Locks.has(1) == (player.state.planet_number() == 1)
 }
 
