@@ -73,6 +73,12 @@ fn top_line(state: App, content: fn()) {
 }
 
 fn map_page(edit state: App) {
+  draw_map_page(state)
+  run_clock(edit state)
+  read_map_keys(edit state)
+}
+
+fn draw_map_page(state: App) {
   top_line(state, () => gauges.calendar(state.game))
   gauges.stores_and_legs(state.game)
   ui.canvas((edit frame) => map_view.draw(edit frame, state.game))
@@ -94,12 +100,16 @@ fn map_page(edit state: App) {
     ("?", "help"),
     ("q", "quit"),
   ])
+}
 
-  // A beat is skipped while the terminal has yet to take what was drawn.
+// A beat is skipped while the terminal has yet to take what was drawn.
+fn run_clock(edit state: App) {
   if state.is_running() and ui.every("clock", beat) and Backlog.is_empty() {
     state.pass_minutes(minutes_per_beat)
   }
+}
 
+fn read_map_keys(edit state: App) {
   for (order, keys) in order_keys {
     for key in keys {
       if ui.is_pressed(key) { state.game.obey(order) }
