@@ -1,17 +1,24 @@
 // What has been drawn and the terminal hasn't yet taken. It waits here, and a task of its own sends
 // it, so that keys and signals still act while the terminal is frozen.
+//
+// The exception is what gives the terminal back to the shell, at Ctrl-Z or at the end. That can't
+// wait here, since the program is about to stop. So the backlog is first left to empty, and then
+// output takes the direct route. That blocks the whole program if the terminal freezes, which is
+// why the reign is always saved before.
 import screen_io { ScreenIo }
 import tasks
 
 // How long a frame may hold up the keys, so that a terminal that's only slow gets fewer frames.
 const time_for_frame = 500ms
 
-pub shared port Backlog = Unsent { is_empty, bytes, add, remove, is_bypassed, set_bypassed }
+pub type Route = by_backlog | direct
+
+pub shared port Backlog = Unsent { is_empty, bytes, add, remove, route, set_route }
 default Backlog = Unsent {}
 
 const changed = tasks.Notify.new()
 
-pub type Unsent { queued: List<u8> = [], is_direct: Bool = false }
+pub type Unsent { queued: List<u8> = [], present_route: Route = :by_backlog }
 
 fn Unsent.is_empty(self) -> Bool { @queued.is_empty() }
 
@@ -27,9 +34,9 @@ fn Unsent.remove(edit self, count: Size) {
   changed.wake_all()
 }
 
-fn Unsent.is_bypassed(self) -> Bool { @is_direct }
+fn Unsent.route(self) -> Route { @present_route }
 
-fn Unsent.set_bypassed(edit self, is_bypassed: Bool) { @is_direct = is_bypassed }
+fn Unsent.set_route(edit self, route: Route) { @present_route = route }
 
 // Gives the terminal all that's added, until it's canceled.
 pub fn keep_sending() {
@@ -42,44 +49,60 @@ pub fn keep_sending() {
   }
 }
 
-fn wait_until_sent(time: Duration) -> Bool { changed.wait_until(time, () => Backlog.is_empty()) }
-
-// Call this before the terminal is given back to the shell, which has to be written without delay.
-// Once the terminal has taken everything, output goes straight to it until the next frame. That can
-// block the whole program, so save first. Returns false if the wait was canceled.
-pub fn catch_up() -> Bool {
-  Backlog.set_bypassed(wait_until_sent(forever))
-  Backlog.is_bypassed()
+// Returns false if the time runs out, or a signal cancels the wait.
+fn wait_until_sent(time: Duration = forever) -> Bool {
+  changed.wait_until(time, () => Backlog.is_empty())
 }
 
-// Standard output, by way of the backlog.
+// Takes the direct route for good, once the terminal has taken the backlog. It has as long as it
+// needs until a signal has come, and then `time_after_signal`. If that isn't enough, the route
+// stays as it is, so that the program can end without blocking.
+pub fn drain_and_go_direct(time_after_signal: Duration) {
+  is_sent = wait_until_sent() or tasks.uncanceled(time_after_signal, () => wait_until_sent())
+  if is_sent { Backlog.set_route(:direct) }
+}
+
+// A screen that takes the direct route from Ctrl-Z until the next frame.
+pub data Screen {}
+
+pub Screen is ScreenIo {
+  forward size, palette, is_full_screen, hold, release, write, read, wait_for_resize
+
+  fn suspend(self) -> ScreenIo.suspend {
+    if not wait_until_sent() { return :canceled }
+    Backlog.set_route(:direct)
+    ScreenIo.suspend()
+  }
+
+  fn draw(self, frame: Str) -> ScreenIo.draw {
+    Backlog.set_route(:by_backlog)
+    ScreenIo.draw(frame)
+  }
+}
+
+// Standard output, by the present route.
 pub data Output {}
 
 pub Output is Stdout {
   fn write(self, output: [u8]) {
-    if Backlog.is_bypassed() { Stdout.write(output) } else { Backlog.add(output) }
+    match Backlog.route() {
+      :by_backlog => Backlog.add(output)
+      :direct => Stdout.write(output)
+    }
   }
 
   fn flush(self) -> Stdout.flush {
-    if Backlog.is_bypassed() { Stdout.flush() } else { :done }
+    match Backlog.route() {
+      :by_backlog => :done
+      :direct => Stdout.flush()
+    }
   }
 
+  // Only `Screen.draw` leads here, so the route is by the backlog.
   fn write_unbuffered(self, frame: [u8], _more_ms: Int) -> Stdout.write_unbuffered {
     was_keeping_up = Backlog.is_empty()
-    Backlog.set_bypassed(false)
     Backlog.add(frame)
     if was_keeping_up { _ = wait_until_sent(time_for_frame) }
     :done
-  }
-}
-
-// A screen that catches up before Ctrl-Z stops the program.
-pub data Screen {}
-
-pub Screen is ScreenIo {
-  forward size, palette, is_full_screen, hold, release, draw, write, read, wait_for_resize
-
-  fn suspend(self) -> ScreenIo.suspend {
-    if catch_up() { ScreenIo.suspend() } else { :canceled }
   }
 }

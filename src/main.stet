@@ -72,7 +72,7 @@ fn run_view(edit state: App, screen: terminal.Screen) -> ui.Ending {
   // The save comes before the terminal is put back, since that may never end, and a second Ctrl-C
   // would then kill the program.
   leaving.save_if_interrupted(edit state, ending)
-  if not backlog.catch_up() { _ = tasks.uncanceled(time_to_thaw, backlog.catch_up) }
+  backlog.drain_and_go_direct(time_after_signal: time_to_thaw)
   ending
 }
 
