@@ -11,14 +11,14 @@ import tasks
 // How long a frame may hold up the keys, so that a terminal that's only slow gets fewer frames.
 const time_for_frame = 500ms
 
-pub type Route = by_backlog | direct
+type Route = by_backlog | direct
 
-pub shared port Backlog = Unsent { is_empty, bytes, add, remove, route, set_route }
+shared port Backlog = Unsent { is_empty, bytes, add, remove, route, set_route }
 default Backlog = Unsent {}
 
 const changed = tasks.Notify.new()
 
-pub type Unsent { queued: List<u8> = [], present_route: Route = :by_backlog }
+type Unsent { queued: List<u8> = [], present_route: Route = :by_backlog }
 
 fn Unsent.is_empty(self) -> Bool { @queued.is_empty() }
 
@@ -38,9 +38,11 @@ fn Unsent.route(self) -> Route { @present_route }
 
 fn Unsent.set_route(edit self, route: Route) { @present_route = route }
 
+pub fn has_unsent() -> Bool { not Backlog.is_empty() }
+
 // Gives the terminal all that's added, until it's canceled.
 pub fn keep_sending() {
-  while tasks.may_wait() and changed.wait_until(() => not Backlog.is_empty()) {
+  while tasks.may_wait() and changed.wait_until(() => has_unsent()) {
     output = Backlog.bytes()
 
     // This ends short only if it's canceled or the terminal has gone, and the rest is then dropped.

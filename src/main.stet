@@ -65,7 +65,7 @@ fn run_view(edit state: App, screen: terminal.Screen) -> ui.Ending {
 
   ending = with ScreenIo = screen.io(), ScreenIo = backlog.Screen {} {
     ui.run(edit state, options, (edit draft, edit provider) => with ui.View = edit provider {
-      view.show(edit draft)
+      view.show(edit draft, is_terminal_behind: backlog.has_unsent())
     })
   }
 

@@ -2,7 +2,6 @@
 import extra/term_ui as ui
 import extra/tui { Key, Style }
 import ./app { App, Bookmark }
-import ./backlog { Backlog }
 import ./chronicle_view
 import ./gauges
 import ./globe
@@ -42,9 +41,10 @@ const help_lines = [
   "",
 ]
 
-pub fn show(edit state: App) {
+// The terminal is behind while it has yet to take what was last drawn.
+pub fn show(edit state: App, is_terminal_behind: Bool) {
   match state.page {
-    :help | :map => centered(map_view.planet_width, () => map_page(edit state))
+    :help | :map => centered(map_view.planet_width, () => map_page(edit state, is_terminal_behind))
     :chronicle(lap) => centered(chronicle_view.widest, () => chronicle_page(edit state, lap))
     :annals(bookmark) => centered(chronicle_view.widest, () => annals_page(edit state, bookmark))
     :past_chronicle(bookmark, lap) =>
@@ -72,9 +72,9 @@ fn top_line(state: App, content: fn()) {
   })
 }
 
-fn map_page(edit state: App) {
+fn map_page(edit state: App, is_terminal_behind: Bool) {
   draw_map_page(state)
-  run_clock(edit state)
+  run_clock(edit state, is_terminal_behind)
   read_map_keys(edit state)
 }
 
@@ -102,9 +102,9 @@ fn draw_map_page(state: App) {
   ])
 }
 
-// A beat is skipped while the terminal has yet to take what was drawn.
-fn run_clock(edit state: App) {
-  if state.is_running() and ui.every("clock", beat) and Backlog.is_empty() {
+// A beat is skipped while the terminal is behind, so that the reign doesn't go on unseen.
+fn run_clock(edit state: App, is_terminal_behind: Bool) {
+  if state.is_running() and ui.every("clock", beat) and not is_terminal_behind {
     state.pass_minutes(minutes_per_beat)
   }
 }

@@ -19,7 +19,9 @@ pub fn Player.new(size: (Int, Int) = (80, 24)) -> Player {
 }
 
 pub fn Player.frame(edit self) -> Frame {
-  @session.render((edit provider) => with ui.View = edit provider { view.show(edit @state) })
+  @session.render((edit provider) => with ui.View = edit provider {
+    view.show(edit @state, is_terminal_behind: false)
+  })
 }
 
 pub fn Player.screen(edit self) -> Text { @frame().text() }
