@@ -2,7 +2,7 @@
 import extra/term_ui as ui
 import extra/tui { Color, Frame, Style }
 import ./chronicle { Entry }
-import ./gauges
+import ./climate_colors { climate_style, paper }
 import ./globe { Cell, columns, rows }
 import ./planet { Terrain }
 import ./reign { Reign }
@@ -71,9 +71,9 @@ fn lap_story(game: Reign, number: Size) -> Text {
 
 fn legend() {
   ui.row(gap: 2, () => {
-    ui.label("─ mild", style: gauges.climate_style(:mild))
-    ui.label("< frost", style: gauges.climate_style(:frost))
-    ui.label("! heat", style: gauges.climate_style(:heat))
+    ui.label("─ mild", style: climate_style(:mild))
+    ui.label("< frost", style: climate_style(:frost))
+    ui.label("! heat", style: climate_style(:heat))
     ui.label("* harvest  o rest  ♜ the kingdom  · other laps")
   })
 }
@@ -94,7 +94,7 @@ fn draw_map(edit frame: Frame, game: Reign, selected: Size, cell_width: Int) {
 
   for column, entry in game.record.lap(selected) {
     next = game.record.entries.get(selected * columns + column + 1)
-    style = gauges.climate_style(worst_climate(entry), bold: true)
+    style = climate_style(worst_climate(entry), bold: true)
     line = stroke(entry, next)
     put(edit frame, entry.cell, cell_width, line.repeat(cell_width - 1) + mark(entry, next), style)
   }
@@ -102,7 +102,7 @@ fn draw_map(edit frame: Frame, game: Reign, selected: Size, cell_width: Int) {
 
 fn put(edit frame: Frame, cell: Cell, cell_width: Int, text: Str, style: Style) {
   x = (columns - 1 - cell.column) * cell_width
-  frame.put(x, cell.row, text, Style { ..style, background: gauges.paper })
+  frame.put(x, cell.row, text, Style { ..style, background: paper })
 }
 
 table ground(terrain: Terrain) -> (Str, Color) {

@@ -171,7 +171,7 @@ test "each step of the selected lap has the color that the legend gives its clim
     for run in frame.runs().join([]) {
       for (sign, climate) in [('<', Climate.frost), ('─', :mild), ('!', :heat)] {
         if not run.text.char_list().has(sign) { continue }
-        expect run.style.color == gauges.climate_style(climate).color
+        expect run.style.color == climate_style(climate).color
         seen.add(sign)
       }
     }

@@ -1,6 +1,7 @@
 // The lines above and below the map, which say how the kingdom is doing.
 import extra/term_ui as ui
-import extra/tui { Color, Run, Style }
+import extra/tui { Run, Style }
+import ./climate_colors { climate_style }
 import ./forecast
 import ./globe
 import ./kingdom
@@ -20,19 +21,6 @@ const degrees_per_mark = 2 * degree
 const gauge_margin = 12 * degree
 const lowest_mark = sky.frost_line - gauge_margin
 const marks = (sky.heat_line + gauge_margin - lowest_mark) / degrees_per_mark
-
-// The climates' colors are too pale for a white terminal, so they're always drawn on this.
-pub const paper: Color = :rgb(30, 26, 34)
-
-table climate_color(climate: Climate) -> Color {
-  :frost => :rgb(110, 200, 255)
-  :mild  => :rgb(255, 214, 110)
-  :heat  => :rgb(255, 84, 60)
-}
-
-pub fn climate_style(climate: Climate, bold: Bool = false) -> Style {
-  Style { color: climate_color(climate), background: paper, bold }
-}
 
 fn run(text: Str, style: Style = Style {}) -> Run { Run { text, style } }
 

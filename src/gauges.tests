@@ -165,7 +165,8 @@ test "the stores never look empty while the reign lasts" (stores: Stores) {
 test "the stores' bar turns red below half a day's food" {
   (stores, climate) = each((21_599, Climate.heat), (21_600, Climate.mild))
   runs = frame_of(:stores_and_legs, reign_at(Cell { column: 0, row: 5 }, 0, stores)).runs()[0]
-  expect runs.first_where(run => run.text.starts_with("■"))?.style.color == climate_color(climate)
+  expect runs.first_where(run => run.text.starts_with("■"))?.style.color
+    == climate_style(climate).color
 }
 
 test "the herald is bold when the kingdom is freezing, scorching or barred, and not when it's calm" {

@@ -3,6 +3,7 @@ import extra/term_ui as ui
 import extra/tui { Key, Style }
 import ./app { App, Bookmark }
 import ./chronicle_view
+import ./climate_colors { climate_style }
 import ./gauges
 import ./globe
 import ./leaving
@@ -67,7 +68,7 @@ fn top_line(state: App, content: fn()) {
   ui.row(gap: 1, () => {
     ui.column(width: :fill, content)
     if state.last_save_failure is not none {
-      ui.label(not_saved, style: gauges.climate_style(:heat, bold: true))
+      ui.label(not_saved, style: climate_style(:heat, bold: true))
     }
   })
 }
