@@ -81,7 +81,7 @@ test "a course that's changed during a step is shown and taken from the end of t
 }
 
 test "a barred kingdom drops its course, so that one key turns it" {
-  cells = List.filled_by(48 * 19, at => Cell { column: at % 48, row: at / 48 })
+  cells = globe.all_cells()
   corner = cells.first_where(cell => {
     world.is_open(cell) and cell.row > 3 and next_cell(world, cell, 0) is none
   })
@@ -109,8 +109,7 @@ const spent_minutes = [39, 39, 38, 36, 33, 30, 26, 22, 17, 12]
 
 test "every step that can be walked takes the time for its latitude, and 3 minutes more to veer" {
   (vigor, minutes) = each((36 * 60, fresh_minutes), (0, spent_minutes))
-  for at in 0..48 * 19 {
-    cell = Cell { column: at % 48, row: at / 48 }
+  for cell in globe.all_cells() {
     for course in max(cell.row - 1, 0)..=min(cell.row + 1, 18) {
       to = Cell { column: (cell.column + 1) % 48, row: course }
       if not world.is_open(cell) or not world.is_open(to) { continue }
@@ -123,8 +122,7 @@ test "every step that can be walked takes the time for its latitude, and 3 minut
 
 test "every forced step takes three quarters of its time, but over 30 minutes at the equator" {
   vigor = each(120, 121, 18 * 60, 36 * 60)
-  for at in 0..48 * 19 {
-    cell = Cell { column: at % 48, row: at / 48 }
+  for cell in globe.all_cells() {
     for course in max(cell.row - 1, 0)..=min(cell.row + 1, 18) {
       to = Cell { column: (cell.column + 1) % 48, row: course }
       if not world.is_open(cell) or not world.is_open(to) { continue }
