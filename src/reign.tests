@@ -16,6 +16,15 @@ pub fn reign_at(
   Reign { ..Reign.new(first_planet), realm: kingdom.with_vigor(cell, vigor), record, time, stores }
 }
 
+// Returns a kingdom that's partway through a step, unless its way is barred.
+pub fn under_way(column: globe.Column, row: globe.Row, time: u16) -> Reign {
+  cell = Cell { column, row }
+  var game =
+    reign_at(if first_planet.is_open(cell) { cell } else { Cell { column, row: 0 } }, Int(time))
+  for _ in 0..7 { game.pass_minute() }
+  game
+}
+
 pub fn with_stores(game: Reign, stores: Size) -> Reign { Reign { ..game, stores } }
 
 // Returns a finished reign of one step, from the seam in this row, for the tests of the annals.

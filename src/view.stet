@@ -6,6 +6,7 @@ import ./chronicle_view
 import ./climate_colors { climate_style }
 import ./gauges
 import ./globe
+import ./herald
 import ./leaving
 import ./map_view
 import ./reign { Order, Reign }
@@ -85,9 +86,9 @@ fn draw_map_page(state: App) {
   ui.canvas((edit frame) => map_view.draw(edit frame, state.game))
   gauges.sun(state.game)
   if state.is_paused {
-    ui.label(gauges.paused_line(state.game), style: Style { bold: true })
+    ui.label(herald.paused_line(state.game), style: Style { bold: true })
   } else {
-    gauges.herald(state.game)
+    herald.show(state.game)
   }
 
   camp = if state.game.realm.is_camped { "march" } else { "camp" }
