@@ -3,7 +3,12 @@ import random
 import ./globe { Cell, Column, Row }
 import ./kingdom { Side }
 import ./reign { Order, first_planet, reign_at, under_way, with_stores }
+import ./testing/controls { down, up }
 import ./testing/lines { frame_of, line_of }
+import ./testing/player { Player, paused }
+import ./view
+
+with view
 
 // ## What playing on shows to be true
 
@@ -84,6 +89,25 @@ test "a barred kingdom is told just the sides that get it moving" {
   expect advice == Set.of(["Steer north.", "Steer south.", "Steer north or south."])
 }
 
+test "the herald tells of a harvest, and of a barred way" {
+  var player = Player.new()
+  while player.state.game.record.latest().harvest == 0 { player.skip(1) }
+  expect player.screen().contains("Reaped 3 sacks.")
+  while not player.state.game.is_resting() { player.skip(1) }
+  expect player.screen().contains("The way is barred!")
+}
+
+test "a barred kingdom is warned, and then told what it's losing" {
+  (minute, line) = each(
+    (240, "The way is barred! Steer south."),
+    (242, "The way is barred! Steer south. Heat in 2:00."),
+    (362, "The way is barred! Steer south. Scorching! Losing 2 sacks an hour."),
+  )
+  var player = Player.new()
+  player.skip_to(minute)
+  expect player.herald() == line
+}
+
 // ## Frost and heat
 
 test "the herald cries frost or heat just when the stores are spoiling, and says how fast" (
@@ -141,6 +165,29 @@ test "a player who waits for the dusk or the dawn, as the herald says to, is saf
   }
 }
 
+test "the herald follows a camp through the day" {
+  (minutes, news) = each(
+    (8, "In camp."),
+    (3 * 60, "Scorching! Losing 5 sacks an hour. Hurry west"),
+    (7 * 60, "Camp for the dusk."),
+  )
+  var player = Player.new()
+  player.press(" ")
+  player.skip(minutes)
+  expect player.screen().contains(news)
+}
+
+test "a kingdom that's marching into the noon is told to camp, which ends the heat" {
+  var player = Player.new()
+  player.press(up.repeat(5))
+  player.skip_to(1462)
+  expect player.herald()
+    == "Scorching! Losing 2 sacks an hour. The dawn is lost. Camp for the dusk."
+  player.press(" ")
+  player.skip(2)
+  expect player.state.game.sun_height() <= 28 * 60
+}
+
 // ## The warning
 
 test "the herald warns of any frost or heat within two hours, with any order that averts it" (
@@ -187,6 +234,68 @@ test "a kingdom on the equator isn't told to camp for a night that it can't catc
   game = reign_at(Cell { column: 0, row: 9 }, 1440 - 28)
   expect game.sun_height() / 60 == -6 and not game.is_resting()
   expect line_of(:herald, game) == "At this latitude the sun outruns the legs."
+}
+
+test "a camp is warned of the heat two hours ahead" {
+  var player = Player.new()
+  player.press(" ")
+  player.skip_to(8)
+  expect player.herald() == "In camp. The legs recover, and the people eat half as much."
+  player.skip_to(10)
+  expect player.herald() == "Heat in 2:00. March on."
+  player.skip_to(100)
+  expect player.herald() == "Heat in 0:30. March on."
+}
+
+test "the herald warns of the night before the frost bites" {
+  var player = Player.new()
+  player.press(up.repeat(5))
+  while player.state.game.sun_height() > -8 * 60 { player.skip(1) }
+  expect player.herald()
+    .starts_with("Frost in {words.hours_and_minutes(184 - player.state.game.time)}.")
+  while player.state.game.sun_height() >= -10 * 60 { player.skip(1) }
+  expect player.screen().contains("Freezing! Losing 2 sacks an hour. Camp for the dawn")
+}
+
+test "a kingdom that marches through the dusk is warned of the heat beyond it" {
+  var player = Player.new()
+  player.press(up.repeat(5))
+  player.skip_to(1402)
+  expect player.herald() == "Heat in 1:00. Camp."
+}
+
+test "a kingdom that's leaving the day isn't warned of it" {
+  var player = Player.new()
+  player.press(up.repeat(5))
+  player.skip_to(each(708, 720, 807))
+  expect player.herald() == "At this latitude the legs outrun the sun."
+  if player.state.game.time == 720 { expect player.screen().contains("27° above the horizon") }
+}
+
+test "a kingdom that's still climbing is warned of the frost at the end of its course" {
+  var player = Player.new()
+  player.press(up.repeat(5))
+  player.skip_to(62)
+  expect player.herald() == "At this latitude the legs outrun the sun."
+  player.skip_to(64)
+  expect player.herald() == "Frost in 2:00. Camp." and player.state.game.realm.cell.row > 0
+}
+
+// Marches too late to get past the mountain that bars the first row.
+fn Player.set_out_late(edit self) {
+  @press(" ")
+  @skip_to(116)
+  @press(" ")
+}
+
+test "a warning has no advice if camping would only bring the heat sooner" {
+  var player = Player.new()
+  player.set_out_late()
+  player.skip_to(240)
+  expect player.herald() == "At this latitude the legs outrun the sun."
+  expect player.screen().contains("24° above the horizon")
+  player.skip_to(242)
+  expect player.herald() == "Heat in 2:00."
 }
 
 // ## Calm news
@@ -306,4 +415,74 @@ test "the paused line tells of all that playing on would meet, and fits in 80 co
   }
 
   expect paused_line(game) == parts.join(" ") and paused_line(game).char_count() <= 80
+}
+
+test "a paused player can try a course, and see whether it's safe" {
+  var player = Player.new()
+  player.set_out_late()
+  player.skip_to(300)
+  player.press("p")
+  expect player.herald() == "{paused} Heat in 1:02."
+  player.press(down)
+  expect player.herald() == paused
+}
+
+test "a paused player can try the forced pace, and its warning comes true" {
+  var player = Player.new()
+  player.press(up.repeat(5))
+  player.skip_to(60)
+  player.press("p")
+  expect player.herald() == paused
+  player.press("f")
+  warned = player.herald()
+  player.press("p")
+  while player.state.game.sun_height() >= -10 * 60 { player.skip(1) }
+  wait = words.hours_and_minutes(player.state.game.time - 60)
+  expect warned == "{paused} Frost in {wait}. Camp."
+}
+
+test "the paused line has the warning's advice, and the loss once the harm has come" {
+  (minute, line) = each(
+    (129, "{paused} Heat in 0:01. March on."),
+    (10, "{paused} Heat in 2:00. March on."),
+    (100, "{paused} Heat in 0:30. March on."),
+    (130, "Paused. Scorching! Losing 2 sacks an hour."),
+    (160, "Paused. Scorching! Losing 4 sacks an hour."),
+  )
+  var player = Player.new()
+  player.press(" ")
+  player.skip_to(minute)
+  player.press("p")
+  expect player.herald() == line
+}
+
+test "the paused line tells of a barrier, and then of the warning or the loss" {
+  (minute, line) = each(
+    (100, paused),
+    (230, "Paused. Barred! Steer south."),
+    (258, "Paused. Barred! Steer south. Heat in 1:44."),
+    (430, "Paused. Barred! Steer south. Scorching! Losing 6 sacks an hour."),
+  )
+  var player = Player.new()
+  player.skip_to(minute)
+  player.press("p")
+  expect player.herald() == line
+}
+
+test "the paused line tells of frost" {
+  var player = Player.new()
+  player.press(up.repeat(5))
+  player.skip_to(200)
+  player.press("p")
+  expect player.herald() == "Paused. Freezing! Losing 3 sacks an hour."
+}
+
+test "a reign that's taken up barred and scorching says so, until it's steered clear" {
+  var player = Player.new()
+  player.skip_to(430)
+  player.press("qy")
+  var taken_up = Player.new()
+  expect taken_up.herald() == "Paused. Barred! Steer south. Scorching! Losing 6 sacks an hour."
+  taken_up.press("s")
+  expect taken_up.herald() == "Paused. Scorching! Losing 6 sacks an hour."
 }
