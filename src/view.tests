@@ -1,4 +1,5 @@
-// A Session runs the view with no terminal.
+// The orders, the clock, the way from page to page, and how the pages fit the screen. The herald,
+// the forced march, the annals and leaving each have a file of their own.
 import ./globe { Cell }
 import ./open_book { OpenBook }
 import ./planet { Planet }
@@ -8,13 +9,7 @@ import ./testing/player { Player, fill_disk }
 
 with view
 
-test "the sunrise moves as time passes" {
-  var player = Player.new()
-  before = player.screen()
-  player.wait(5)
-  expect before.contains("Day 1 · spring in the north · lap 1")
-  expect player.screen() != before and player.state.game.time == 10
-}
+// ## Steering and camping
 
 test "the arrows, WASD and vi's keys steer" {
   (north, south) = each((up, down), ("w", "s"), ("k", "j"))
@@ -42,35 +37,6 @@ test "a course can be set while paused" {
   expect player.state.game.realm.course == 4
 }
 
-test "the clock runs at the same rate on any day" {
-  start = each(0, 9 * 1440)
-  var player = Player.new()
-  player.state.game = reign_at(Cell { column: 0, row: 0 }, start)
-  for _ in 0..10 {
-    player.session.advance(60ms)
-    _ = player.frame()
-  }
-
-  expect player.state.game.time == start + 20
-}
-
-test "the kingdom and its way ahead are drawn, even on a short screen" {
-  var player = Player.new((80, each(6, 24, 50)))
-  expect player.screen().contains("♜") and player.screen().contains("‹")
-}
-
-test "a screen of any size can be drawn" (columns: u8, rows: u8) {
-  var player = Player.new((Int(columns), Int(rows)))
-  for key in ["c", "b", "q"] { player.press(key) }
-}
-
-test "the gauges show the stores, the place and the sun" {
-  var player = Player.new()
-  screen = player.screen()
-  expect screen.contains("60 sacks, eating 43 a day") and screen.contains("32°N 0°W")
-  expect screen.contains("frost ░░░░░░─────●─────────────░░░░░░ heat  0° above the horizon")
-}
-
 test "one key turns a barred kingdom, even if it camped or paused just as it was barred" {
   var player = Player.new()
   player.state.game = reign_at(Cell { column: 31, row: 4 }, 0)
@@ -84,6 +50,43 @@ test "one key turns a barred kingdom, even if it camped or paused just as it was
   expect not player.state.game.is_resting()
 }
 
+// ## The clock
+
+test "the sunrise moves as time passes" {
+  var player = Player.new()
+  before = player.screen()
+  player.wait(5)
+  expect before.contains("Day 1 · spring in the north · lap 1")
+  expect player.screen() != before and player.state.game.time == 10
+}
+
+test "the clock runs at the same rate on any day" {
+  start = each(0, 9 * 1440)
+  var player = Player.new()
+  player.state.game = reign_at(Cell { column: 0, row: 0 }, start)
+  for _ in 0..10 {
+    player.session.advance(60ms)
+    _ = player.frame()
+  }
+
+  expect player.state.game.time == start + 20
+}
+
+test "time stands still while paused, in the help and at the question about quitting" {
+  (stop, text, resume) = each(
+    ("p", "Paused.", "p"),
+    ("?", "Your kingdom freezes by night", "\r"),
+    ("q", "Leave the throne?", "n"),
+  )
+  var player = Player.new()
+  player.press(stop)
+  player.wait(5)
+  expect player.state.game.time == 0 and player.screen().contains(text)
+  player.press(resume)
+  player.wait(5)
+  expect player.state.game.time == 10 and not player.session.has_quit()
+}
+
 test "time stands still in the chronicle" {
   var player = Player.new()
   player.press("c")
@@ -93,6 +96,8 @@ test "time stands still in the chronicle" {
   player.wait(5)
   expect player.state.game.time == 10
 }
+
+// ## Choosing a lap in the chronicle
 
 test "the chronicle draws the selected lap where it was walked" {
   var player = Player.new()
@@ -113,6 +118,22 @@ test "the chronicle draws the selected lap where it was walked" {
   }
 }
 
+test "the chronicle opens at the last lap, and each can be chosen, even if the list must scroll" {
+  var player = Player.new()
+  player.state.game = reign_at(Cell { column: 0, row: 0 }, 0, stores: 100_000_000)
+  while player.state.game.record.finished_laps() < 24 { player.skip(1) }
+  player.press("c")
+  for lap in reverse 1..=25 {
+    screen = player.screen()
+    lines = screen.lines()
+    expect lines[22].starts_with("Lap {lap} began") and lines[22].ends_with(".")
+    expect lines[3..21].any(line => line.contains(" {lap}  "))
+    player.press(up)
+  }
+}
+
+// ## The end of a reign
+
 test "the chronicle opens when the stores give out, and there's no way back" {
   var player = Player.new()
   player.skip_to_end()
@@ -120,19 +141,15 @@ test "the chronicle opens when the stores give out, and there's no way back" {
   expect player.screen().contains("The Chronicle of Planet 1: the stores have given out")
 }
 
-test "time stands still while paused, in the help and at the question about quitting" {
-  (stop, text, resume) = each(
-    ("p", "Paused.", "p"),
-    ("?", "Your kingdom freezes by night", "\r"),
-    ("q", "Leave the throne?", "n"),
-  )
+test "a reign with one loaf left isn't treated as over" {
   var player = Player.new()
-  player.press(stop)
-  player.wait(5)
-  expect player.state.game.time == 0 and player.screen().contains(text)
-  player.press(resume)
-  player.wait(5)
-  expect player.state.game.time == 10 and not player.session.has_quit()
+  player.state.game = reign_at(Cell { column: 0, row: 5 }, 100, stores: 1)
+  for key in ["c", "r", "n"] { player.press(key) }
+  expect player.state.game.time == 100 and not player.screen().contains("given out")
+  for key in ["q", "n", "c"] { player.press(key) }
+  expect player.state.is_running() and not player.session.has_quit()
+  player.wait(1)
+  expect player.screen().contains("the stores have given out")
 }
 
 test "after a reign, r begins another on the same planet and n on a new one" {
@@ -167,36 +184,16 @@ test "no keys leave a fallen kingdom on the map, or select a missing lap" (choic
   }
 }
 
-test "a large screen has the page in its middle" {
-  var player = Player.new((136, 44))
-  expect player.screen().lines()[10].starts_with(" ".repeat(20) + "Day 1")
-  player.press("c")
-  expect player.screen().lines()[10].starts_with(" ".repeat(5) + "The Chronicle")
+// ## Fitting the screen
+
+test "the kingdom and its way ahead are drawn, even on a short screen" {
+  var player = Player.new((80, each(6, 24, 50)))
+  expect player.screen().contains("♜") and player.screen().contains("‹")
 }
 
-test "a reign with one loaf left isn't treated as over" {
-  var player = Player.new()
-  player.state.game = reign_at(Cell { column: 0, row: 5 }, 100, stores: 1)
-  for key in ["c", "r", "n"] { player.press(key) }
-  expect player.state.game.time == 100 and not player.screen().contains("given out")
-  for key in ["q", "n", "c"] { player.press(key) }
-  expect player.state.is_running() and not player.session.has_quit()
-  player.wait(1)
-  expect player.screen().contains("the stores have given out")
-}
-
-test "the chronicle opens at the last lap, and each can be chosen, even if the list must scroll" {
-  var player = Player.new()
-  player.state.game = reign_at(Cell { column: 0, row: 0 }, 0, stores: 100_000_000)
-  while player.state.game.record.finished_laps() < 24 { player.skip(1) }
-  player.press("c")
-  for lap in reverse 1..=25 {
-    screen = player.screen()
-    lines = screen.lines()
-    expect lines[22].starts_with("Lap {lap} began") and lines[22].ends_with(".")
-    expect lines[3..21].any(line => line.contains(" {lap}  "))
-    player.press(up)
-  }
+test "a screen of any size can be drawn" (columns: u8, rows: u8) {
+  var player = Player.new((Int(columns), Int(rows)))
+  for key in ["c", "b", "q"] { player.press(key) }
 }
 
 test "a screen of 24 rows or more has room for the whole map, with the gauges and the keys" {
@@ -210,16 +207,11 @@ test "a screen of 24 rows or more has room for the whole map, with the gauges an
   expect below[0].starts_with("Sun") and below[2].ends_with("q quit")
 }
 
-test "the sun's gauge leaves the safe figures in the minute that the stores start to spoil" {
-  (keys, minute, before, after) =
-    each((" ", 130, "28° above", "29° above"), (up.repeat(5), 184, "10° below", "11° below"))
-  var player = Player.new()
-  player.press(keys)
-  player.skip_to(minute - 2)
-  expect player.screen().contains("{before} the horizon")
-  player.skip_to(minute)
-  expect player.screen().contains("Losing 2 sacks an hour.")
-  expect player.screen().contains("{after} the horizon")
+test "a large screen has the page in its middle" {
+  var player = Player.new((136, 44))
+  expect player.screen().lines()[10].starts_with(" ".repeat(20) + "Day 1")
+  player.press("c")
+  expect player.screen().lines()[10].starts_with(" ".repeat(5) + "The Chronicle")
 }
 
 test "every page fits in 80 by 24, on any planet and with nothing saved" {
