@@ -10,31 +10,36 @@ import ./sky
 import ./upkeep { loaves_per_sack }
 import ./words
 
-// Says the most pressing thing.
-pub fn show(game: Reign) {
-  climate = sky.climate(game.sun_height())
-  is_urgent = climate is not :mild
-    or game.realm.is_barred(game.world)
-    or forecast.coming_harm(game) is not none
-  ui.label(news(game), style: climate_style(climate, bold: is_urgent))
+// What's wrong with a kingdom, in the herald's words. `steering` is there if its way is barred.
+data Plight { steering: Text?, danger: Danger? }
+
+// Frost or heat is either spoiling the stores or coming.
+type Danger = loss(Text) | warning(Text)
+
+fn Plight.new(game: Reign) -> Plight {
+  steering = if game.realm.is_barred(game.world) { "Steer {open_sides(game)}." } else { none }
+  height = game.sun_height()
+  if sky.climate(height) is not :mild { return Plight { steering, danger: :loss(loss(height)) } }
+  Plight { steering, danger: if warning(game) is some(warned) { :warning(warned) } else { none } }
 }
 
-fn news(game: Reign) -> Text {
-  height = game.sun_height()
-  climate = sky.climate(height)
-  if game.realm.is_barred(game.world) {
-    return with_harm("The way is barred! Steer {open_sides(game)}.", game)
+pub fn show(game: Reign) {
+  plight = Plight.new(game)
+  is_urgent = plight.steering is not none or plight.danger is not none
+  style = climate_style(sky.climate(game.sun_height()), bold: is_urgent)
+  ui.label(most_pressing(game, plight), style: style)
+}
+
+fn most_pressing(game: Reign, plight: Plight) -> Text {
+  if plight.steering is some(steering) {
+    return with_loss_or_warning("The way is barred! {steering}", plight.danger)
   }
 
-  is_morning = sky.is_morning(game.realm.place(), game.time)
-  match climate {
-    :frost if is_morning => "{loss(height)} Camp for the dawn, or leave the pole."
-    :frost => "{loss(height)} The sun has set, and lies to the west."
-    :heat if is_morning => "{loss(height)} Hurry west, which is quicker near a pole."
-    :heat => "{loss(height)} The dawn is lost. Camp for the dusk."
-    :mild if warning(game) is some(warned) => warned
-    :mild if game.realm.is_camped => "In camp. The legs recover, and the people eat half as much."
-    :mild => calm_news(game)
+  match plight.danger {
+    some(:loss(losing)) => "{losing} {way_to_safety(game)}"
+    some(:warning(warned)) => warned
+    none if game.realm.is_camped => "In camp. The legs recover, and the people eat half as much."
+    none => calm_news(game)
   }
 }
 
@@ -47,33 +52,17 @@ pub fn paused_line(game: Reign) -> Text {
     upkeep.harm(game.sun_height()) == 0 and not game.realm.is_barred(game.world)
   }
 
-  if game.realm.is_barred(game.world) {
-    return with_harm("Paused. Barred! Steer {open_sides(game)}.", game)
+  plight = Plight.new(game)
+  if plight.steering is some(steering) {
+    return with_loss_or_warning("Paused. Barred! {steering}", plight.danger)
   }
 
-  with_harm(if sky.climate(game.sun_height()) is :mild { calm_pause } else { "Paused." }, game)
+  opening = if plight.danger is some(:loss(_)) { "Paused." } else { calm_pause }
+  with_loss_or_warning(opening, plight.danger)
 }
 
-fn loss(height: sky.Height) -> Text {
-  proved require sky.climate(height) is not :mild
-
-  cry = if sky.climate(height) is :frost { "Freezing" } else { "Scorching" }
-  "{cry}! Losing {(upkeep.harm(height) * 60).ceil_div(loaves_per_sack)} sacks an hour."
-}
-
-fn warning(game: Reign) -> Text? {
-  harm = try forecast.coming_harm(game)
-  name = if harm.climate is :frost { "Frost" } else { "Heat" }
-  when = "{name} in {words.hours_and_minutes(harm.minutes)}."
-  if not forecast.can_be_escaped(game, harm) { return when }
-  if game.realm.is_camped { "{when} March on." } else { "{when} Camp." }
-}
-
-// Adds what the kingdom is losing, or else any warning.
-fn with_harm(line: Str, game: Reign) -> Text {
-  height = game.sun_height()
-  if sky.climate(height) is not :mild { return "{line} {loss(height)}" }
-  if warning(game) is some(warned) { "{line} {warned}" } else { line }
+fn with_loss_or_warning(line: Str, danger: Danger?) -> Text {
+  if danger is some(:loss(told) | :warning(told)) { "{line} {told}" } else { line }
 }
 
 fn open_sides(game: Reign) -> Str {
@@ -87,6 +76,31 @@ fn open_sides(game: Reign) -> Str {
 
   if game.world.step(game.realm.cell, :northwest) is none { return "south" }
   if game.world.step(game.realm.cell, :southwest) is none { "north" } else { "north or south" }
+}
+
+fn loss(height: sky.Height) -> Text {
+  proved require sky.climate(height) is not :mild
+
+  cry = if sky.climate(height) is :frost { "Freezing" } else { "Scorching" }
+  "{cry}! Losing {(upkeep.harm(height) * 60).ceil_div(loaves_per_sack)} sacks an hour."
+}
+
+// This is for a kingdom that's freezing or scorching.
+fn way_to_safety(game: Reign) -> Str {
+  is_morning = sky.is_morning(game.realm.place(), game.time)
+  is_freezing = sky.climate(game.sun_height()) is :frost
+  if is_freezing and is_morning { return "Camp for the dawn, or leave the pole." }
+  if is_freezing { return "The sun has set, and lies to the west." }
+  if is_morning { return "Hurry west, which is quicker near a pole." }
+  "The dawn is lost. Camp for the dusk."
+}
+
+fn warning(game: Reign) -> Text? {
+  harm = try forecast.coming_harm(game)
+  name = if harm.climate is :frost { "Frost" } else { "Heat" }
+  when = "{name} in {words.hours_and_minutes(harm.minutes)}."
+  if not forecast.can_be_escaped(game, harm) { return when }
+  if game.realm.is_camped { "{when} March on." } else { "{when} Camp." }
 }
 
 fn calm_news(game: Reign) -> Text {

@@ -10,6 +10,8 @@ import ./view
 
 with view
 
+fn news(game: Reign) -> Text { most_pressing(game, Plight.new(game)) }
+
 // ## What playing on shows to be true
 
 fn gets_moving(barred: Reign, side: Side) -> Bool {
