@@ -13,12 +13,12 @@ pub fn OpenBook.open(planet_number: Int) -> OpenBook {
   claim if succeeds { result.on_disk == [result.book] }
 
   // A planet never opens on a guess. Its folder was looked into, and its book is what was read.
-  claim if succeeds { shelf.planets returned _ }
+  claim if succeeds { shelf.refuse_if_out_of_reach returned _ }
   claim if succeeds {
     last shelf.read(planet_number) returned found and identical(result.book, found)
   }
 
-  _ = shelf.planets()  // This refuses a folder that's out of reach.
+  shelf.refuse_if_out_of_reach()
   try_to_lock(planet_number)
   book = shelf.read(planet_number)
   OpenBook { book, on_disk: [book] }

@@ -25,69 +25,112 @@ pub Problem is Shown {
   }
 }
 
-fn folder() -> Path {
-  found = (settings.path("XDG_STATE_HOME/dawn")
-      else settings.path("HOME/.local/state/dawn")) catch _ {
-    fail Problem.no_folder
-  }
+// ## The folder
 
-  found else fail Problem.no_folder
+// Returns none if the environment doesn't name one.
+fn folder() -> Path? {
+  (settings.path("XDG_STATE_HOME/dawn") else settings.path("HOME/.local/state/dawn")) catch _ {
+    none
+  }
 }
 
-fn file_of(planet_number: Int) -> Path { "{folder()}/planet-{planet_number}.reigns" }
+// All reading goes through here, since this is the rule for when nothing is kept. It returns none
+// if no folder is named, if what `look` wants isn't there, or if a file is in a folder's place. Any
+// other error is a failure, since a reign may be behind it.
+fn look_in_folder<T: Owned>(look: fn(Path) -> T fails io.Error | Problem) -> T? {
+  dir = try folder()
+  found = look(dir) catch io.Error(e) {
+    if e.reason is :missing | :not_folder { return none }
+    fail Problem.failed(e)
+  }
 
-// Returns the numbers of the planets that have a file, from the lowest. Fails if the folder is out
-// of reach, since it may then hold anything.
-pub fn planets() -> List<Int> {
-  dir = folder() catch _ { return [] }
-  names = names_in(dir) catch io.Error(e) { fail Problem.failed(io.error(dir, e.reason)) }
+  some(found)
+}
 
-  names
-    .filter_map(name => {
-      digits = try (try name.strip_prefix("planet-")).strip_suffix(".reigns")
-      number = try digits.to_int()
+// The names in the folder, or why it's out of reach. It may then hold anything.
+type Survey = names(List<Text>) | out_of_reach(Problem)
 
-      // A stray copy such as planet-01.reigns isn't planet 1's file.
-      if digits == "{number}" { number } else { none }
-    })
-    .sorted()
+fn survey() -> Survey {
+  names = look_in_folder(dir => {
+    // Whichever call fails, it's the folder that the player is told about.
+    names_in(dir) catch io.Error(e) { fail io.error(dir, e.reason) }
+  }) catch problem {
+    return :out_of_reach(problem)
+  }
+
+  :names(names else [])
 }
 
 fn names_in(dir: Path) -> List<Text> {
-  if not io.exists(dir) { return [] }
-  target = io.stat(dir) else fail Problem.broken_link(dir.display())
-  if target.kind is not :folder { return [] }
+  // Listing a broken link would only say that it's missing.
+  if is_broken_link(dir) { fail Problem.broken_link(dir.display()) }
 
-  // A folder's mode can let its files be listed, and yet not be reached.
   names = io.list_names(dir)
-  if names.first() is some(name) { _ = io.exists("{dir}/{name}") }
+  if names.first() is some(name) and why_unreachable("{dir}/{name}") is some(e) { fail e }
   names
 }
 
-// Returns false if the folder can't be looked into.
+fn is_broken_link(path: Path) -> Bool { io.exists(path) and io.stat(path) is none }
+
+// A folder's mode can let its files be listed, and yet not be reached. That only shows when one of
+// them is asked about.
+fn why_unreachable(file: Path) -> io.Error? {
+  _ = io.exists(file) catch e { return e }
+  none
+}
+
+pub fn refuse_if_out_of_reach() {
+  if survey() is :out_of_reach(problem) { fail problem }
+}
+
+// ## The planets' files
+
+fn file_in(dir: Path, planet_number: Int) -> Path { "{dir}/planet-{planet_number}.reigns" }
+
+fn planet_of(name: Str) -> Int? {
+  digits = try (try name.strip_prefix("planet-")).strip_suffix(".reigns")
+  number = try digits.to_int()
+
+  // A stray copy such as planet-01.reigns isn't planet 1's file.
+  if digits == "{number}" { number } else { none }
+}
+
+// Returns the numbers of the planets that have a file, from the lowest.
+pub fn planets() -> List<Int> {
+  match survey() {
+    :names(names) => names.filter_map(name => planet_of(name)).sorted()
+    :out_of_reach(problem) => fail problem
+  }
+}
+
+// Returns false if the folder is out of reach, so that a new planet can still be played.
 pub fn is_file_seen(planet_number: Int) -> Bool {
-  io.exists(file_of(planet_number)) catch _ { false }
+  (look_in_folder(dir => io.exists(file_in(dir, planet_number))) == true) catch _ { false }
 }
 
 // Returns a blank book if the planet has no file.
 pub fn read(planet_number: Int) -> Book {
-  file = file_of(planet_number) catch _ { return Book.new(planet_number) }
-  encoded = io.read(file) catch e {
-    if e.reason is :missing | :not_folder { return Book.new(planet_number) }
-    fail Problem.failed(e)
+  look_in_folder(dir => read_in(dir, planet_number)) else Book.new(planet_number)
+}
+
+fn read_in(dir: Path, planet_number: Int) -> Book {
+  file = file_in(dir, planet_number)
+  if Book.decode(io.read(file)) is some(book) and book.planet_number == planet_number {
+    return book
   }
 
-  if Book.decode(encoded) is some(book) and book.planet_number == planet_number { return book }
   fail Problem.damaged(file.display())
 }
 
 // Replaces a planet's file, all at once. A blank book has no file.
 pub fn write(book: Book) {
-  file = file_of(book.planet_number)
+  file = file_in(folder() else fail Problem.no_folder, book.planet_number)
   (if book.is_blank() { io.remove(file) } else { io.save(file, book.encode()) }) catch e {
     fail Problem.failed(e)
   }
 }
+
+// ## The locks
 
 // The locks are behind a port since they can't be copied, as the app's state is for every event.
 pub shared port Locks = HeldLocks { has, hold, release }
@@ -107,7 +150,7 @@ fn HeldLocks.release(edit self, planet_number: Int) { _ = @by_planet.swap_remove
 // Keeps other windows off a planet until it's unlocked or the program ends, even by a crash.
 pub fn lock(planet_number: Int) {
   // The folder may have been removed since the lock was taken.
-  dir = folder()
+  dir = folder() else fail Problem.no_folder
   io.make_folders(dir) catch e { fail Problem.failed(e) }
   if Locks.has(planet_number) { return }
 
