@@ -1,6 +1,9 @@
 #!/usr/bin/env python3
 # Plays the built program, PROGRAM, on a terminal that stays open but stops reading, as a stalled
 # connection does. The cases run side by side, each with a state folder of its own.
+#
+# It's in Python because each case reads `dawn --annals`, and a Stet script's command can't put an
+# option after PROGRAM.
 import fcntl, os, pty, re, select, signal, struct, subprocess, tempfile, termios, time
 from concurrent.futures import ThreadPoolExecutor
 

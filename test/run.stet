@@ -1,6 +1,7 @@
 // Types into the built program, PROGRAM, on a terminal of its own, and checks what it draws.
 //
-// Keep this to starting, a key or two and quitting. Test whole screens with a ui.Session.
+// It plays a short reign, is refused a second window, saves and takes the reign up again, to try
+// the real terminal, lock and disk. It runs in real time, so test other keys and screens in src/.
 import exec
 import settings
 import tasks
