@@ -17,9 +17,7 @@
 ## Other rules
 ### The planet
 - The map runs from 72°N to 72°S in 19 rows, and around in 48 columns. Its top and bottom rows have no fields, and the kingdom can't go beyond them.
-- The equator and both poles can be reached from any open ground, though it may take several laps.
 - A reign starts at sunrise on the spring equinox, at 32°N on the seam, with 60 sacks. The axis tilts by 24°.
-- A lap runs from the seam to the seam, however long it takes.
 
 ### The march
 - Every step goes west, northwest or southwest, and may pass diagonally between two obstacles. A change of course takes effect when the present step ends, but a camp stops the kingdom at once. Steering breaks camp.
@@ -40,7 +38,7 @@
 - In heat after noon, the herald's advice is to camp for the dusk, even where marching on would be quicker. Advice need only work.
 - The sun's gauge gives the nearest degree, but at least 29° above in heat, and at least 11° below in frost.
 - Outside the maps, the colors of frost, mild and heat are drawn on the chronicle's dark paper. The legs' green and a dialog's border are the terminal's own colors, and the page behind a dialog is dimmed, so none of those is held to a contrast of 4.5 to 1.
-- Every line fits in 80 columns. For a very long planet number, a title does that by leaving out "The Chronicle of".
+- A title that wouldn't fit in 80 columns, for a very long planet number, leaves out "The Chronicle of".
 - Time stands still in the help, in the chronicle, in the annals and at the questions that q asks.
 - A chronicle in the annals opens at its last lap, and isn't called a new best. The annals have no key that leads straight to the map, but q works there.
 
